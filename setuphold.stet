@@ -1,0 +1,3 @@
+// Computes the window around a clock edge in which a flip-flop's data must be stable.
+
+pub module
