@@ -1,0 +1,72 @@
+const sample = Table {
+  data_slews: [0.1, 0.5, 1.5],
+  clock_slews: [0.2, 1.0],
+  values: [[0.10, 0.02], [0.30, 0.14], [0.50, -0.40]],
+}
+
+fn Table.at(self, data: Time, clock: Time) -> Time { @value_at(Slews { data, clock }) }
+
+test "a query on the grid gives that entry" {
+  for i, data in sample.data_slews {
+    for j, clock in sample.clock_slews { expect sample.at(data, clock) == sample.values[i][j] }
+  }
+}
+
+test "a query between entries is interpolated along both axes" {
+  expect sample.at(0.2, 0.2) == 0.15
+  expect sample.at(0.1, 0.4) == 0.08
+  expect sample.at(0.2, 0.4) == 0.125
+  expect sample.at(1.0, 0.6) == 0.135
+}
+
+test "each axis is clamped by itself" {
+  expect sample.at(each(-5, 0), 0.4) == 0.08
+  expect sample.at(9, 0.6) == 0.05
+  expect sample.at(0.2, 0) == 0.15
+  expect sample.at(1.0, 9) == -0.13
+  expect sample.at(9, 9) == -0.40
+}
+
+test "the widest table doesn't overflow" {
+  least = Time.units(Int.min_value())
+  most = Time.units(Int.max_value())
+  saddle = Table {
+    data_slews: [least, most],
+    clock_slews: [least, most],
+    values: [[least, most], [most, least]],
+  }
+
+  expect saddle.at(0, 0) == 0
+  expect saddle.at(least, 123) == 123
+  expect saddle.at(least, most) == most and saddle.at(most, most) == least
+}
+
+test "a table of one entry gives it for any slews" (slews: Slews) {
+  scalar = Table { data_slews: [0], clock_slews: [0], values: [[-0.25]] }
+  expect scalar.first_flaw() is none
+  expect scalar.value_at(slews) == -0.25
+}
+
+test "an axis has to have points that strictly increase" {
+  expect sample.first_flaw() is none
+  expect Table { ..sample, data_slews: [0.1, 0.5, 0.5] }.first_flaw()
+    == :not_increasing(:data_slew, 2)
+  expect Table { ..sample, clock_slews: [1.0, 0.2] }.first_flaw() == :not_increasing(:clock_slew, 1)
+  expect Table { ..sample, data_slews: [] }.first_flaw() == :empty_axis(:data_slew)
+  expect Table { ..sample, clock_slews: [] }.first_flaw() == :empty_axis(:clock_slew)
+}
+
+test "the values have to match the axes" {
+  short = Table { ..sample, values: [[1, 2], [3, 4]] }
+  expect short.first_flaw() == :wrong_row_count(expected: 3, found: 2)
+
+  ragged = Table { ..sample, values: [[1, 2], [3, 4, 5], [6]] }
+  expect ragged.first_flaw() == :wrong_row_size(row: 1, expected: 2, found: 3)
+}
+
+test "a flaw says where it is" {
+  expect "{Flaw.empty_axis(:clock_slew)}" == "the clock slew axis is empty"
+  expect "{Flaw.wrong_row_count(expected: 3, found: 1)}" == "it has 1 row for 3 data slews"
+  expect "{Flaw.wrong_row_size(row: 1, expected: 2, found: 3)}"
+    == "row 1 has 3 values for 2 clock slews"
+}
