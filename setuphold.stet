@@ -1,3 +1,88 @@
 // Computes the window around a clock edge in which a flip-flop's data must be stable.
+//
+// `load` gets a pin's setup and hold tables from the caller's lookup, and checks them once.
+// `PinTiming.window` then answers any number of queries.
 
 pub module
+
+import ./internal/axis
+import ./internal/grid
+
+must not panic
+
+// A time in nanoseconds, exact to the femtosecond.
+pub type Time = axis.Time
+pub type Slews = grid.Slews
+pub type Table = grid.Table
+pub type Flaw = grid.Flaw
+pub type AxisName = grid.AxisName
+
+// A pin of a library cell, such as D of DFF_X1.
+pub data Pin { cell: Text, name: Text }
+
+pub Pin is Shown {
+  fn text(self) -> Text { "{@cell}/{@name}" }
+}
+
+// The two tables needn't have the same axes.
+pub data PinTables { setup: Table, hold: Table }
+
+pub type Problem = no_tables | bad_setup_table(Flaw) | bad_hold_table(Flaw)
+
+pub data Rejected { pin: Pin, problem: Problem }
+
+pub Rejected is Shown {
+  fn text(self) -> Text {
+    match @problem {
+      :no_tables => "pin {@pin} has no setup and hold tables"
+      :bad_setup_table(flaw) => "pin {@pin} has a bad setup table: {flaw}"
+      :bad_hold_table(flaw) => "pin {@pin} has a bad hold table: {flaw}"
+    }
+  }
+}
+
+// The window around this edge would start or end beyond what a Time can hold.
+pub data OutOfRange { pin: Pin, edge: Time }
+
+pub OutOfRange is Shown {
+  fn text(self) -> Text {
+    "pin {@pin}'s window at {@edge} ns is beyond the range of a Time"
+  }
+}
+
+// The data has to be stable from `start` to `end`. Neither has to be on its usual side of the edge,
+// since `setup` and `hold` can be negative.
+pub data Window { start: Time, end: Time, setup: Time, hold: Time }
+
+// A pin's tables, which have passed `load`'s checks.
+pub type PinTiming { pub readonly pin: Pin, pub readonly tables: PinTables }
+  claim grid.is_well_formed(@tables.setup) and grid.is_well_formed(@tables.hold)
+
+// Calls `lookup` once, and checks the tables that it returns. If the lookup fails, its own failure
+// is passed on.
+pub fn load<E>(pin: Pin, lookup: readonly fn(Pin) -> PinTables? fails E) -> PinTiming
+    fails Rejected | E {
+  tables = lookup(pin) else fail Rejected { pin, problem: :no_tables }
+  PinTiming.new(pin, tables)
+}
+
+fn PinTiming.new(pin: Pin, take tables: PinTables) -> PinTiming fails Rejected {
+  if tables.problem() is some(problem) { fail Rejected { pin, problem } }
+  PinTiming { pin, tables }
+}
+
+fn PinTables.problem(self) -> Problem? {
+  if grid.first_flaw(@setup) is some(flaw) { return :bad_setup_table(flaw) }
+  if grid.first_flaw(@hold) is some(flaw) { return :bad_hold_table(flaw) }
+  none
+}
+
+// Returns the window from `edge - setup` to `edge + hold`. Each is interpolated bilinearly and
+// rounded up to a femtosecond, and a slew that's beyond an axis counts as that axis's end.
+pub fn PinTiming.window(self, slews: Slews, edge: Time) -> Window fails OutOfRange {
+  setup = grid.value_at(@tables.setup, slews)
+  hold = grid.value_at(@tables.hold, slews)
+  start = edge.checked_sub(setup) else fail OutOfRange { pin: @pin, edge }
+  end = edge.checked_add(hold) else fail OutOfRange { pin: @pin, edge }
+  Window { start, end, setup, hold }
+}

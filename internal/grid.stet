@@ -1,4 +1,5 @@
-// A table of times by data slew and clock slew.
+// A table of times by data slew and clock slew. The package exports Table, so these functions
+// aren't its methods, which would be exported with it.
 import ./axis { Position, Time }
 import ./bilinear { Corners }
 
@@ -34,24 +35,24 @@ pub Flaw is Shown {
   }
 }
 
-pub spec fn Table.is_well_formed(self) -> Bool {
-  axis.is_axis(@data_slews)
-    and axis.is_axis(@clock_slews)
-    and @values.size == @data_slews.size
-    and every row in @values { row.size == @clock_slews.size }
+pub spec fn is_well_formed(table: Table) -> Bool {
+  axis.is_axis(table.data_slews)
+    and axis.is_axis(table.clock_slews)
+    and table.values.size == table.data_slews.size
+    and every row in table.values { row.size == table.clock_slews.size }
 }
 
-pub fn Table.first_flaw(self) -> Flaw? {
-  claim (result is none) == @is_well_formed()
+pub fn first_flaw(table: Table) -> Flaw? {
+  claim (result is none) == is_well_formed(table)
 
-  if axis_flaw(:data_slew, @data_slews) is some(flaw) { return flaw }
-  if axis_flaw(:clock_slew, @clock_slews) is some(flaw) { return flaw }
-  if @values.size != @data_slews.size {
-    return :wrong_row_count(expected: @data_slews.size, found: @values.size)
+  if axis_flaw(:data_slew, table.data_slews) is some(flaw) { return flaw }
+  if axis_flaw(:clock_slew, table.clock_slews) is some(flaw) { return flaw }
+  if table.values.size != table.data_slews.size {
+    return :wrong_row_count(expected: table.data_slews.size, found: table.values.size)
   }
 
-  row = try @values.find_where(values => values.size != @clock_slews.size)
-  :wrong_row_size(row, expected: @clock_slews.size, found: @values[row].size)
+  row = try table.values.find_where(values => values.size != table.clock_slews.size)
+  :wrong_row_size(row, expected: table.clock_slews.size, found: table.values[row].size)
 }
 
 fn axis_flaw(name: AxisName, points: [Time]) -> Flaw? {
@@ -62,19 +63,19 @@ fn axis_flaw(name: AxisName, points: [Time]) -> Flaw? {
 // The four entries around a query, in femtoseconds, and where the query falls among them.
 pub data Patch { corners: Corners, row: Position, column: Position }
 
-pub fn Table.patch_at(self, slews: Slews) -> Patch {
-  proved require @is_well_formed()
+pub fn patch_at(table: Table, slews: Slews) -> Patch {
+  proved require is_well_formed(table)
 
-  claim axis.is_position_of(result.row, @data_slews, slews.data)
-  claim axis.is_position_of(result.column, @clock_slews, slews.clock)
+  claim axis.is_position_of(result.row, table.data_slews, slews.data)
+  claim axis.is_position_of(result.column, table.clock_slews, slews.clock)
 
-  row = axis.locate(@data_slews, slews.data)
-  column = axis.locate(@clock_slews, slews.clock)
+  row = axis.locate(table.data_slews, slews.data)
+  column = axis.locate(table.clock_slews, slews.clock)
   corners = Corners {
-    top_left: @values[row.low][column.low].units,
-    top_right: @values[row.low][column.high].units,
-    bottom_left: @values[row.high][column.low].units,
-    bottom_right: @values[row.high][column.high].units,
+    top_left: table.values[row.low][column.low].units,
+    top_right: table.values[row.low][column.high].units,
+    bottom_left: table.values[row.high][column.low].units,
+    bottom_right: table.values[row.high][column.high].units,
   }
 
   Patch { corners, row, column }
@@ -82,9 +83,9 @@ pub fn Table.patch_at(self, slews: Slews) -> Patch {
 
 // Interpolates bilinearly, and rounds up to a whole femtosecond. A larger setup or hold widens the
 // window, so rounding never hides a violation.
-pub fn Table.value_at(self, slews: Slews) -> Time {
-  proved require @is_well_formed()
+pub fn value_at(table: Table, slews: Slews) -> Time {
+  proved require is_well_formed(table)
 
-  Patch { corners, row, column } = @patch_at(slews)
+  Patch { corners, row, column } = patch_at(table, slews)
   Time.units(corners.interpolate(row, column))
 }

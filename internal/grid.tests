@@ -4,7 +4,7 @@ const sample = Table {
   values: [[0.10, 0.02], [0.30, 0.14], [0.50, -0.40]],
 }
 
-fn Table.at(self, data: Time, clock: Time) -> Time { @value_at(Slews { data, clock }) }
+fn Table.at(self, data: Time, clock: Time) -> Time { value_at(self, Slews { data, clock }) }
 
 test "a query on the grid gives that entry" {
   for i, data in sample.data_slews {
@@ -43,25 +43,25 @@ test "the widest table doesn't overflow" {
 
 test "a table of one entry gives it for any slews" (slews: Slews) {
   scalar = Table { data_slews: [0], clock_slews: [0], values: [[-0.25]] }
-  expect scalar.first_flaw() is none
-  expect scalar.value_at(slews) == -0.25
+  expect first_flaw(scalar) is none
+  expect value_at(scalar, slews) == -0.25
 }
 
 test "an axis has to have points that strictly increase" {
-  expect sample.first_flaw() is none
-  expect Table { ..sample, data_slews: [0.1, 0.5, 0.5] }.first_flaw()
+  expect first_flaw(sample) is none
+  expect first_flaw(Table { ..sample, data_slews: [0.1, 0.5, 0.5] })
     == :not_increasing(:data_slew, 2)
-  expect Table { ..sample, clock_slews: [1.0, 0.2] }.first_flaw() == :not_increasing(:clock_slew, 1)
-  expect Table { ..sample, data_slews: [] }.first_flaw() == :empty_axis(:data_slew)
-  expect Table { ..sample, clock_slews: [] }.first_flaw() == :empty_axis(:clock_slew)
+  expect first_flaw(Table { ..sample, clock_slews: [1.0, 0.2] }) == :not_increasing(:clock_slew, 1)
+  expect first_flaw(Table { ..sample, data_slews: [] }) == :empty_axis(:data_slew)
+  expect first_flaw(Table { ..sample, clock_slews: [] }) == :empty_axis(:clock_slew)
 }
 
 test "the values have to match the axes" {
   short = Table { ..sample, values: [[1, 2], [3, 4]] }
-  expect short.first_flaw() == :wrong_row_count(expected: 3, found: 2)
+  expect first_flaw(short) == :wrong_row_count(expected: 3, found: 2)
 
   ragged = Table { ..sample, values: [[1, 2], [3, 4, 5], [6]] }
-  expect ragged.first_flaw() == :wrong_row_size(row: 1, expected: 2, found: 3)
+  expect first_flaw(ragged) == :wrong_row_size(row: 1, expected: 2, found: 3)
 }
 
 test "a flaw says where it is" {

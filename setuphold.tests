@@ -1,0 +1,96 @@
+const d_pin = Pin { cell: "DFF_X1", name: "D" }
+const mid_slews = Slews { data: 0.2, clock: 0.4 }
+
+const sample = PinTables {
+  setup: Table {
+    data_slews: [0.1, 0.5],
+    clock_slews: [0.2, 1.0],
+    values: [[0.10, 0.02], [0.30, 0.14]],
+  },
+  hold: Table {
+    data_slews: [0.0, 0.4, 0.8],
+    clock_slews: [0.0, 0.8],
+    values: [[0.04, 0.08], [0.00, 0.02], [-0.04, -0.02]],
+  },
+}
+
+fn scalar(value: Time) -> Table {
+  Table { data_slews: [0], clock_slews: [0], values: [[value]] }
+}
+
+fn timing_of(tables: PinTables) -> PinTiming { load(d_pin, _ => tables) }
+
+fn constant_timing(setup: Time, hold: Time) -> PinTiming {
+  timing_of(PinTables { setup: scalar(setup), hold: scalar(hold) })
+}
+
+fn rejection_of(tables: PinTables) -> Text {
+  _ = timing_of(tables) catch e { return "{e}" }
+  "accepted"
+}
+
+test "the window runs from edge minus setup to edge plus hold" {
+  window = timing_of(sample).window(mid_slews, edge: 10)
+  expect window == Window { start: 9.875, end: 10.035, setup: 0.125, hold: 0.035 }
+}
+
+test "each table is clamped to its own axes" {
+  window = timing_of(sample).window(Slews { data: 0.6, clock: 5 }, edge: 0)
+  expect window == Window { start: -0.14, end: 0, setup: 0.14, hold: 0 }
+}
+
+test "a negative setup puts the whole window after the edge" {
+  window = constant_timing(setup: -0.02, hold: 0.05).window(mid_slews, edge: 10)
+  expect window.start == 10.02 and window.end == 10.05
+}
+
+test "a negative hold puts the whole window before the edge" {
+  window = constant_timing(setup: 0.05, hold: -0.02).window(mid_slews, edge: 10)
+  expect window.start == 9.95 and window.end == 9.98
+}
+
+test "a window that a Time can't hold is refused" {
+  timing = constant_timing(setup: 1, hold: 1)
+  earliest = Time.units(Int.min_value())
+  latest = Time.units(Int.max_value())
+  expect timing.window(mid_slews, earliest + 1).start == earliest
+  expect timing.window(mid_slews, latest - 1).end == latest
+
+  edge = each(earliest + 0.999999, latest - 0.999999)
+  expect timing.window(mid_slews, edge) fails OutOfRange {
+    pin: Pin { cell: "DFF_X1", name: "D" },
+    ..,
+  }
+}
+
+test "the lookup is asked for the pin" {
+  library = Map.of_pairs([(d_pin, sample)])
+  expect load(d_pin, pin => library.get(pin)).tables == sample
+
+  scan_in = Pin { cell: "DFF_X1", name: "SI" }
+  _ = load(scan_in, pin => library.get(pin)) catch e {
+    expect e == Rejected { pin: scan_in, problem: :no_tables }
+    expect "{e}" == "pin DFF_X1/SI has no setup and hold tables"
+    return
+  }
+
+  expect false
+}
+
+type LibraryError = unreadable
+
+fn unreadable_library(_pin: Pin) -> PinTables? { fail LibraryError.unreadable }
+
+test "the lookup's own failure is passed on" {
+  expect load(d_pin, unreadable_library) fails LibraryError.unreadable
+}
+
+test "a bad axis in either table is rejected with the pin named" {
+  repeated = PinTables { ..sample, setup: Table { ..sample.setup, clock_slews: [0.2, 0.2] } }
+  expect rejection_of(repeated)
+    == "pin DFF_X1/D has a bad setup table: the clock slew axis doesn't strictly increase at index 1"
+
+  falling = PinTables { ..sample, hold: Table { ..sample.hold, data_slews: [0, 0.8, 0.4] } }
+  expect rejection_of(falling)
+    == "pin DFF_X1/D has a bad hold table: the data slew axis doesn't strictly increase at index 2"
+}
