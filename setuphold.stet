@@ -7,6 +7,7 @@ pub module
 
 import ./internal/axis
 import ./internal/grid
+import ./internal/inversion
 
 must not panic
 
@@ -27,7 +28,11 @@ pub Pin is Shown {
 // The two tables needn't have the same axes.
 pub data PinTables { setup: Table, hold: Table }
 
-pub type Problem = no_tables | bad_setup_table(Flaw) | bad_hold_table(Flaw)
+pub type Problem =
+  | no_tables
+  | bad_setup_table(Flaw)
+  | bad_hold_table(Flaw)
+  | ends_before_start(Slews)
 
 pub data Rejected { pin: Pin, problem: Problem }
 
@@ -37,6 +42,10 @@ pub Rejected is Shown {
       :no_tables => "pin {@pin} has no setup and hold tables"
       :bad_setup_table(flaw) => "pin {@pin} has a bad setup table: {flaw}"
       :bad_hold_table(flaw) => "pin {@pin} has a bad hold table: {flaw}"
+      :ends_before_start(slews) => {
+        place = "data slew {slews.data} ns and clock slew {slews.clock} ns"
+        "pin {@pin} has a window that would end before it starts, at {place}"
+      }
     }
   }
 }
@@ -74,7 +83,7 @@ fn PinTiming.new(pin: Pin, take tables: PinTables) -> PinTiming fails Rejected {
 fn PinTables.problem(self) -> Problem? {
   if grid.first_flaw(@setup) is some(flaw) { return :bad_setup_table(flaw) }
   if grid.first_flaw(@hold) is some(flaw) { return :bad_hold_table(flaw) }
-  none
+  :ends_before_start(try inversion.find(@setup, @hold))
 }
 
 // Returns the window from `edge - setup` to `edge + hold`. Each is interpolated bilinearly and

@@ -94,3 +94,13 @@ test "a bad axis in either table is rejected with the pin named" {
   expect rejection_of(falling)
     == "pin DFF_X1/D has a bad hold table: the data slew axis doesn't strictly increase at index 2"
 }
+
+test "tables whose window would end before it starts are rejected with the pin named" {
+  expect rejection_of(PinTables { ..sample, hold: scalar(-0.020001) })
+    == "pin DFF_X1/D has a window that would end before it starts, at data slew 0.000000 ns and clock slew 1.000000 ns"
+}
+
+test "a window of no width is allowed" {
+  window = constant_timing(setup: -0.02, hold: 0.02).window(mid_slews, edge: 10)
+  expect window.start == 10.02 and window.end == 10.02
+}

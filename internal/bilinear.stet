@@ -76,7 +76,7 @@ fn blend(low: Int, high: Int, at: Position) -> MixedNumber {
   MixedNumber { whole: Int(whole), rest: Int(sum - whole * at.span) }
 }
 
-fn weigh(low: Int, high: Int, at: Position) -> i128 {
+pub fn weigh(low: Int, high: Int, at: Position) -> i128 {
   claim result == weighted(low, high, at)
   claim min(low, high) * at.span <= result <= max(low, high) * at.span
 

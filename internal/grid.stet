@@ -63,6 +63,16 @@ fn axis_flaw(name: AxisName, points: [Time]) -> Flaw? {
 // The four entries around a query, in femtoseconds, and where the query falls among them.
 pub data Patch { corners: Corners, row: Position, column: Position }
 
+// The exact bilinear value is `numerator() / denominator()`.
+pub spec fn Patch.numerator(self) -> Int { @corners.weighted_sum(@row, @column) }
+pub spec fn Patch.denominator(self) -> Int { @row.span * @column.span }
+
+pub fn Patch.value(self) -> Int {
+  claim (result - 1) * @denominator() < @numerator() <= result * @denominator()
+
+  @corners.interpolate(@row, @column)
+}
+
 pub fn patch_at(table: Table, slews: Slews) -> Patch {
   proved require is_well_formed(table)
 
@@ -86,6 +96,5 @@ pub fn patch_at(table: Table, slews: Slews) -> Patch {
 pub fn value_at(table: Table, slews: Slews) -> Time {
   proved require is_well_formed(table)
 
-  Patch { corners, row, column } = patch_at(table, slews)
-  Time.units(corners.interpolate(row, column))
+  Time.units(patch_at(table, slews).value())
 }

@@ -1,0 +1,96 @@
+// Finds slews at which a pin's window would end before it starts.
+import big
+import ./axis { Time }
+import ./bilinear
+import ./grid { Patch, Slews, Table }
+
+must not panic
+
+// True if setup + hold is below zero at these slews, before any rounding.
+pub spec fn is_inverted(setup: Table, hold: Table, slews: Slews) -> Bool {
+  require grid.is_well_formed(setup), grid.is_well_formed(hold)
+
+  sum_is_negative(grid.patch_at(setup, slews), grid.patch_at(hold, slews))
+}
+
+spec fn sum_is_negative(a: Patch, b: Patch) -> Bool {
+  a.numerator() * b.denominator() + b.numerator() * a.denominator() < 0
+}
+
+// The two tables' axes cut the plane into rectangles. In each, setup + hold is bilinear, and so is
+// smallest at a corner. That makes the corners the only slews to try.
+pub fn find(setup: Table, hold: Table) -> Slews? {
+  proved require grid.is_well_formed(setup), grid.is_well_formed(hold)
+
+  claim if result is some(slews) { is_inverted(setup, hold, slews) }
+
+  clock_slews = merged(setup.clock_slews, hold.clock_slews)
+  for data in merged(setup.data_slews, hold.data_slews) {
+    for clock in clock_slews {
+      slews = Slews { data, clock }
+      if adds_below_zero(grid.patch_at(setup, slews), grid.patch_at(hold, slews)) { return slews }
+    }
+  }
+
+  none
+}
+
+fn merged(a: [Time], b: [Time]) -> List<Time> {
+  claim every point in a { result.has(point) }
+  claim every point in b { result.has(point) }
+
+  var points = a + b
+  points.sort()
+  points.dedup()
+  points
+}
+
+// This has to be exact. If rounding hid a sum that's just below zero at the corners, the window
+// could still be inverted between them.
+fn adds_below_zero(a: Patch, b: Patch) -> Bool {
+  claim result == sum_is_negative(a, b)
+
+  // Rounding adds less than 1 to each, so only a sum of 0 or 1 needs the slow, exact test.
+  proof rounded_sum_is_near(
+    a.numerator(),
+    a.denominator(),
+    a.value(),
+    b.numerator(),
+    b.denominator(),
+    b.value(),
+  )
+  rounded = i128(a.value()) + b.value()
+  if rounded < 0 { return true }
+  if rounded > 1 { return false }
+  numerator(a).mul(denominator(b)).add(numerator(b).mul(denominator(a))).sign() < 0
+}
+
+fn numerator(patch: Patch) -> big.Integer {
+  claim result.value() == patch.numerator()
+
+  Patch { corners, row, column } = patch
+  top = big.Integer.from_i128(bilinear.weigh(corners.top_left, corners.top_right, column))
+  bottom = big.Integer.from_i128(bilinear.weigh(corners.bottom_left, corners.bottom_right, column))
+  top.mul(big.Integer.from_i128(row.span - row.offset))
+    .add(bottom.mul(big.Integer.from_i128(row.offset)))
+}
+
+fn denominator(patch: Patch) -> big.Integer {
+  claim result.value() == patch.denominator()
+
+  big.Integer.from_i128(patch.row.span).mul(big.Integer.from_i128(patch.column.span))
+}
+
+// `a_up` and `b_up` are the fractions `a / a_unit` and `b / b_unit`, rounded up.
+proof fn rounded_sum_is_near(a: Int, a_unit: Int, a_up: Int, b: Int, b_unit: Int, b_up: Int) {
+  require a_unit >= 1, (a_up - 1) * a_unit < a <= a_up * a_unit
+  require b_unit >= 1, (b_up - 1) * b_unit < b <= b_up * b_unit
+
+  claim if a_up + b_up < 0 { a * b_unit + b * a_unit < 0 }
+  claim if a_up + b_up > 1 { a * b_unit + b * a_unit >= 0 }
+
+  mul_monotonic(a, a_up * a_unit, b_unit)
+  mul_monotonic(b, b_up * b_unit, a_unit)
+  mul_monotonic((a_up - 1) * a_unit, a, b_unit)
+  mul_monotonic((b_up - 1) * b_unit, b, a_unit)
+}
