@@ -89,6 +89,18 @@ fn PinTables.problem(self) -> Problem? {
 // Returns the window from `edge - setup` to `edge + hold`. Each is interpolated bilinearly and
 // rounded up to a femtosecond, and a slew that's beyond an axis counts as that axis's end.
 pub fn PinTiming.window(self, slews: Slews, edge: Time) -> Window fails OutOfRange {
+  spec earliest = edge.units - grid.value_at(@tables.setup, slews).units
+  spec latest = edge.units + grid.value_at(@tables.hold, slews).units
+
+  claim fails
+    == (min(earliest, latest) < Int.min_value() or max(earliest, latest) > Int.max_value())
+  claim if succeeds {
+    result.setup == grid.value_at(@tables.setup, slews)
+      and result.hold == grid.value_at(@tables.hold, slews)
+      and result.start.units == edge.units - result.setup.units
+      and result.end.units == edge.units + result.hold.units
+  }
+
   setup = grid.value_at(@tables.setup, slews)
   hold = grid.value_at(@tables.hold, slews)
   start = edge.checked_sub(setup) else fail OutOfRange { pin: @pin, edge }

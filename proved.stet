@@ -1,0 +1,64 @@
+// SPEC.md's rules about interpolated values, stated in terms of a table's own entries. This file
+// is only here for its proofs. `PinTiming.window` claims that its setup and hold are these values.
+import ./internal/axis
+import ./internal/grid { Slews, Table }
+
+// Each of the four entries around the query is weighted by the area of the opposite rectangle.
+pub proof fn value_is_bilinear_and_rounded_up(table: Table, slews: Slews) {
+  require grid.is_well_formed(table)
+
+  spec row = axis.locate(table.data_slews, slews.data)
+  spec column = axis.locate(table.clock_slews, slews.clock)
+  spec area = row.span * column.span
+  spec sum = table.values[row.low][column.low].units * (row.span - row.offset)
+      * (column.span - column.offset)
+    + table.values[row.low][column.high].units * (row.span - row.offset) * column.offset
+    + table.values[row.high][column.low].units * row.offset * (column.span - column.offset)
+    + table.values[row.high][column.high].units * row.offset * column.offset
+  spec value = grid.value_at(table, slews).units
+
+  claim (value - 1) * area < sum <= value * area
+}
+
+pub proof fn value_is_between_the_entries_around_it(table: Table, slews: Slews) {
+  require grid.is_well_formed(table)
+
+  spec row = axis.locate(table.data_slews, slews.data)
+  spec column = axis.locate(table.clock_slews, slews.clock)
+  spec a = table.values[row.low][column.low]
+  spec b = table.values[row.low][column.high]
+  spec c = table.values[row.high][column.low]
+  spec d = table.values[row.high][column.high]
+
+  claim min(min(a, b), min(c, d)) <= grid.value_at(table, slews) <= max(max(a, b), max(c, d))
+}
+
+pub proof fn data_slew_is_clamped(table: Table, slews: Slews) {
+  require grid.is_well_formed(table)
+
+  spec first = table.data_slews[0]
+  spec last = table.data_slews[table.data_slews.size - 1]
+  spec value = grid.value_at(table, slews)
+
+  claim if slews.data < first {
+    value == grid.value_at(table, Slews { ..slews, data: first })
+  }
+
+  claim if slews.data > last { value == grid.value_at(table, Slews { ..slews, data: last }) }
+}
+
+pub proof fn clock_slew_is_clamped(table: Table, slews: Slews) {
+  require grid.is_well_formed(table)
+
+  spec first = table.clock_slews[0]
+  spec last = table.clock_slews[table.clock_slews.size - 1]
+  spec value = grid.value_at(table, slews)
+
+  claim if slews.clock < first {
+    value == grid.value_at(table, Slews { ..slews, clock: first })
+  }
+
+  claim if slews.clock > last {
+    value == grid.value_at(table, Slews { ..slews, clock: last })
+  }
+}
