@@ -1,7 +1,8 @@
-// SPEC.md's rules about interpolated values, stated in terms of a table's own entries. This file
-// is only here for its proofs. `PinTiming.window` claims that its setup and hold are these values.
+// SPEC.md's rules, as laws. This file is only here for its proofs. `PinTiming.window` claims that
+// its setup and hold are `grid.value_at`'s, so the laws about that function hold for every window.
 import ./internal/axis
 import ./internal/grid { Slews, Table }
+import ./setuphold { Pin, PinTables, PinTiming, Rejected }
 
 // Each of the four entries around the query is weighted by the area of the opposite rectangle.
 pub proof fn value_is_bilinear_and_rounded_up(table: Table, slews: Slews) {
@@ -61,4 +62,15 @@ pub proof fn clock_slew_is_clamped(table: Table, slews: Slews) {
   claim if slews.clock > last {
     value == grid.value_at(table, Slews { ..slews, clock: last })
   }
+}
+
+// A function that takes a closure is proved for the closures that it's given, so this gives one.
+pub fn load_from_map(library: Map<Pin, PinTables>, pin: Pin) -> PinTiming {
+  claim if library.get(pin) is some(tables) and tables.is_sound() {
+    succeeds and result.pin == pin and result.tables == tables
+  } else {
+    fails Rejected(rejected) and rejected.pin == pin
+  }
+
+  setuphold.load(pin, wanted => library.get(wanted))
 }

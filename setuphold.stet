@@ -28,6 +28,14 @@ pub Pin is Shown {
 // The two tables needn't have the same axes.
 pub data PinTables { setup: Table, hold: Table }
 
+// True if both tables have strictly increasing axes and values to match, and there are no slews at
+// which the exact setup + hold is below zero.
+pub spec fn PinTables.is_sound(self) -> Bool {
+  grid.is_well_formed(@setup)
+    and grid.is_well_formed(@hold)
+    and inversion.is_never_inverted(@setup, @hold)
+}
+
 pub type Problem =
   | no_tables
   | bad_setup_table(Flaw)
@@ -65,7 +73,7 @@ pub data Window { start: Time, end: Time, setup: Time, hold: Time }
 
 // A pin's tables, which have passed `load`'s checks.
 pub type PinTiming { pub readonly pin: Pin, pub readonly tables: PinTables }
-  claim grid.is_well_formed(@tables.setup) and grid.is_well_formed(@tables.hold)
+  claim @tables.is_sound()
 
 // Calls `lookup` once, and checks the tables that it returns. If the lookup fails, its own failure
 // is passed on.
@@ -76,11 +84,19 @@ pub fn load<E>(pin: Pin, lookup: readonly fn(Pin) -> PinTables? fails E) -> PinT
 }
 
 fn PinTiming.new(pin: Pin, take tables: PinTables) -> PinTiming fails Rejected {
+  claim if (old tables).is_sound() {
+    succeeds and result.pin == pin and result.tables == old tables
+  } else {
+    fails Rejected(rejected) and rejected.pin == pin
+  }
+
   if tables.problem() is some(problem) { fail Rejected { pin, problem } }
   PinTiming { pin, tables }
 }
 
 fn PinTables.problem(self) -> Problem? {
+  claim (result is none) == @is_sound()
+
   if grid.first_flaw(@setup) is some(flaw) { return :bad_setup_table(flaw) }
   if grid.first_flaw(@hold) is some(flaw) { return :bad_hold_table(flaw) }
   :ends_before_start(try inversion.find(@setup, @hold))
@@ -101,6 +117,9 @@ pub fn PinTiming.window(self, slews: Slews, edge: Time) -> Window fails OutOfRan
       and result.end.units == edge.units + result.hold.units
   }
 
+  claim if succeeds { result.start <= result.end }
+
+  proof inversion.rounded_sum_is_not_negative(@tables.setup, @tables.hold, slews)
   setup = grid.value_at(@tables.setup, slews)
   hold = grid.value_at(@tables.hold, slews)
   start = edge.checked_sub(setup) else fail OutOfRange { pin: @pin, edge }

@@ -1,8 +1,12 @@
 // Finds slews at which a pin's window would end before it starts.
+
+part inversion_lemmas
+
 import big
-import ./axis { Time }
+import ./axis { Position, Time }
 import ./bilinear
 import ./grid { Patch, Slews, Table }
+import ./polyline { Axis, Polyline }
 
 must not panic
 
@@ -11,6 +15,12 @@ pub spec fn is_inverted(setup: Table, hold: Table, slews: Slews) -> Bool {
   require grid.is_well_formed(setup), grid.is_well_formed(hold)
 
   sum_is_negative(grid.patch_at(setup, slews), grid.patch_at(hold, slews))
+}
+
+pub spec fn is_never_inverted(setup: Table, hold: Table) -> Bool {
+  require grid.is_well_formed(setup), grid.is_well_formed(hold)
+
+  every slews: Slews { not is_inverted(setup, hold, slews) }
 }
 
 spec fn sum_is_negative(a: Patch, b: Patch) -> Bool {
@@ -23,13 +33,27 @@ pub fn find(setup: Table, hold: Table) -> Slews? {
   proved require grid.is_well_formed(setup), grid.is_well_formed(hold)
 
   claim if result is some(slews) { is_inverted(setup, hold, slews) }
+  claim if result is none { is_never_inverted(setup, hold) }
 
+  data_slews = merged(setup.data_slews, hold.data_slews)
   clock_slews = merged(setup.clock_slews, hold.clock_slews)
-  for data in merged(setup.data_slews, hold.data_slews) {
-    for clock in clock_slews {
+  for i, data in data_slews {
+    invariant every x in data_slews[..i] {
+      every y in clock_slews { not is_inverted(setup, hold, Slews { data: x, clock: y }) }
+    }
+
+    for j, clock in clock_slews {
+      invariant every y in clock_slews[..j] {
+        not is_inverted(setup, hold, Slews { data, clock: y })
+      }
+
       slews = Slews { data, clock }
       if adds_below_zero(grid.patch_at(setup, slews), grid.patch_at(hold, slews)) { return slews }
     }
+  }
+
+  prove every slews: Slews { not is_inverted(setup, hold, slews) } by {
+    corners_are_enough(setup, hold, data_slews, clock_slews, slews)
   }
 
   none
@@ -79,18 +103,4 @@ fn denominator(patch: Patch) -> big.Integer {
   claim result.value() == patch.denominator()
 
   big.Integer.from_i128(patch.row.span).mul(big.Integer.from_i128(patch.column.span))
-}
-
-// `a_up` and `b_up` are the fractions `a / a_unit` and `b / b_unit`, rounded up.
-proof fn rounded_sum_is_near(a: Int, a_unit: Int, a_up: Int, b: Int, b_unit: Int, b_up: Int) {
-  require a_unit >= 1, (a_up - 1) * a_unit < a <= a_up * a_unit
-  require b_unit >= 1, (b_up - 1) * b_unit < b <= b_up * b_unit
-
-  claim if a_up + b_up < 0 { a * b_unit + b * a_unit < 0 }
-  claim if a_up + b_up > 1 { a * b_unit + b * a_unit >= 0 }
-
-  mul_monotonic(a, a_up * a_unit, b_unit)
-  mul_monotonic(b, b_up * b_unit, a_unit)
-  mul_monotonic((a_up - 1) * a_unit, a, b_unit)
-  mul_monotonic((b_up - 1) * b_unit, b, a_unit)
 }

@@ -1,0 +1,155 @@
+// A proof that if the sum of two clamped, piecewise linear functions isn't negative at any point
+// of either one's axis, then it isn't negative anywhere.
+import ./axis { Time, is_axis, locate }
+import ./bilinear { weighted }
+
+// This isn't a spec type, so its points are known to be Times that `locate` can take.
+pub data Axis { points: List<Time> }
+
+pub spec data Polyline { axis: Axis, heights: List<Int> }
+
+pub spec fn Polyline.is_valid(self) -> Bool {
+  is_axis(@axis.points) and @heights.size == @axis.points.size
+}
+
+// The function's value at x is `numerator(x) / denominator(x)`.
+pub spec fn Polyline.numerator(self, x: Time) -> Int {
+  require @is_valid()
+
+  at = locate(@axis.points, x)
+  weighted(@heights[at.low], @heights[at.high], at)
+}
+
+pub spec fn Polyline.denominator(self, x: Time) -> Int {
+  require @is_valid()
+
+  locate(@axis.points, x).span
+}
+
+// The sum of the two functions at x, multiplied by both denominators.
+pub spec fn scaled_sum(f: Polyline, g: Polyline, x: Time) -> Int {
+  require f.is_valid(), g.is_valid()
+
+  f.numerator(x) * g.denominator(x) + g.numerator(x) * f.denominator(x)
+}
+
+// The function's slope at x is `rise(x) / denominator(x)`.
+spec fn Polyline.rise(self, x: Time) -> Int {
+  require @is_valid()
+
+  at = locate(@axis.points, x)
+  @heights[at.high] - @heights[at.low]
+}
+
+// True if z is on the same straight piece as x, counting both of its ends.
+spec fn Polyline.is_same_piece(self, x: Time, z: Time) -> Bool {
+  require @is_valid()
+
+  at = locate(@axis.points, x)
+  first = @axis.points[0]
+  last = @axis.points[@axis.points.size - 1]
+  if x <= first {
+    z <= first
+  } else if x >= last {
+    z >= last
+  } else {
+    @axis.points[at.low] <= z <= @axis.points[at.high]
+  }
+}
+
+// The sum is linear around x, so going downhill from x reaches a point of one of the axes.
+pub proof fn sum_is_never_negative(f: Polyline, g: Polyline, x: Time) {
+  require f.is_valid(), g.is_valid()
+  require every z in f.axis.points { scaled_sum(f, g, z) >= 0 }
+  require every z in g.axis.points { scaled_sum(f, g, z) >= 0 }
+
+  claim scaled_sum(f, g, x) >= 0
+
+  slope = f.rise(x) * g.denominator(x) + g.rise(x) * f.denominator(x)
+  on_f = locate(f.axis.points, x)
+  on_g = locate(g.axis.points, x)
+  (a, b) = if slope >= 0 {
+    (f.axis.points[on_f.low], g.axis.points[on_g.low])
+  } else {
+    (f.axis.points[on_f.high], g.axis.points[on_g.high])
+  }
+
+  a_fits =
+    g.is_same_piece(x, a) and (slope == 0 or (slope > 0 and a <= x) or (slope < 0 and a >= x))
+  z = if a_fits { a } else { b }
+  prove scaled_sum(f, g, a) >= 0 and scaled_sum(f, g, b) >= 0
+  prove if on_f.low == on_f.high and on_g.low == on_g.high { slope == 0 }
+  prove f.is_same_piece(x, z) and g.is_same_piece(x, z)
+  prove slope == 0 or (slope > 0 and z <= x) or (slope < 0 and z >= x)
+  piece_is_straight(f, x, z)
+  piece_is_straight(g, x, z)
+  step = z.units - x.units
+  equal_fractions_have_the_same_sign(
+    f.numerator(z),
+    f.denominator(z),
+    f.numerator(x) + f.rise(x) * step,
+    f.denominator(x),
+    g.numerator(z),
+    g.denominator(z),
+    g.numerator(x) + g.rise(x) * step,
+    g.denominator(x),
+  )
+  prove scaled_sum(f, g, x) + slope * step >= 0
+}
+
+proof fn piece_is_straight(f: Polyline, x: Time, z: Time) {
+  require f.is_valid(), f.is_same_piece(x, z)
+
+  claim f.numerator(z) * f.denominator(x)
+    == (f.numerator(x) + f.rise(x) * (z.units - x.units)) * f.denominator(z)
+
+  at_x = locate(f.axis.points, x)
+  at_z = locate(f.axis.points, z)
+  points_increase(f.axis.points)
+  if at_x.low == at_x.high {
+    prove at_z.low == at_x.low and at_z.offset == 0
+  } else if z == f.axis.points[at_x.high] {
+    prove at_z.low == at_x.high and at_z.offset == 0
+    prove f.numerator(z) == f.heights[at_x.high] * at_z.span
+    prove f.numerator(x) + f.rise(x) * (z.units - x.units) == f.heights[at_x.high] * at_x.span
+  } else if z == f.axis.points[at_x.low] {
+    prove at_z.low == at_x.low and at_z.offset == 0
+    prove f.numerator(z) == f.heights[at_x.low] * at_z.span
+    prove f.numerator(x) + f.rise(x) * (z.units - x.units) == f.heights[at_x.low] * at_x.span
+  } else {
+    prove at_z.low == at_x.low and at_z.high == at_x.high and at_z.span == at_x.span
+    prove at_z.offset == at_x.offset + (z.units - x.units)
+    prove f.numerator(z) == f.numerator(x) + f.rise(x) * (z.units - x.units)
+  }
+}
+
+proof fn points_increase(points: [Time]) {
+  require is_axis(points)
+
+  claim every j in 0..points.size {
+    every i in 0..j { points[i] < points[j] }
+  }
+}
+
+// If a / b == c / d and e / f == g / h, then a / b + e / f has the sign of c / d + g / h.
+proof fn equal_fractions_have_the_same_sign(
+  a: Int,
+  b: Int,
+  c: Int,
+  d: Int,
+  e: Int,
+  f: Int,
+  g: Int,
+  h: Int,
+) {
+  require b >= 1, d >= 1, f >= 1, h >= 1
+  require a * d == c * b, e * h == g * f
+  require a * f + e * b >= 0
+
+  claim c * h + g * d >= 0
+
+  multiply_both_sides(a * d, c * b, f * h)
+  multiply_both_sides(e * h, g * f, b * d)
+  mul_nonnegative(a * f + e * b, d * h)
+  prove (c * h + g * d) * (b * f) == (a * f + e * b) * (d * h)
+}
