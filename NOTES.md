@@ -12,3 +12,9 @@
 4. The window runs from edge − setup to edge + hold, whatever their signs, and never ends before it starts.
 5. A table whose axes don't strictly increase, or whose window would end before it starts, is rejected with my pin named. A sound table is never rejected.
 6. Looking a pin up never changes my cell library.
+
+## Other rules
+- Only a pin's first problem is reported. The setup table is checked first, then the hold table, and then their sum, from the smallest data slew and clock slew up.
+- Indexes and rows in messages count from 0.
+- A slew can be negative, on an axis or in a query, and is treated like any other number.
+- A `PinTiming` has its own copy of the tables, so it doesn't see later changes to the library.

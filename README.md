@@ -1,3 +1,62 @@
 # setuphold
 
-A Stet package that computes a flip-flop's setup-hold window from tables indexed by data slew and clock slew.
+A Stet package that computes the window around a clock edge in which a flip-flop's data must be stable. You supply a lookup for a pin's setup and hold tables, each indexed by data slew and clock slew. The package interpolates both bilinearly, clamps a slew that's beyond an axis to that axis's end, and returns the window from edge − setup to edge + hold.
+
+Add it to your program with `stet add PATH/TO/THIS/FOLDER chip/setuphold`.
+
+```stet
+import chip/setuphold { Pin, PinTables, Slews, Table }
+
+fn main() {
+  pin = Pin { cell: "DFF_X1", name: "D" }
+  var library = Map<Pin, PinTables>()
+  library[pin] = PinTables {
+    // There's a row for each data slew, and a column for each clock slew.
+    setup: Table {
+      data_slews: [0.1, 0.5],
+      clock_slews: [0.2, 1.0],
+      values: [[0.10, 0.02], [0.30, 0.14]],
+    },
+    hold: Table { data_slews: [0.1, 0.5], clock_slews: [0.2], values: [[0.05], [-0.01]] },
+  }
+
+  timing = setuphold.load(pin, wanted => library.get(wanted))
+  window = timing.window(Slews { data: 0.2, clock: 0.4 }, edge: 10)
+  Console.print("{window.start} to {window.end} ns")  // 9.875000 to 10.035000 ns
+}
+```
+
+demo/main.stet is a longer example, with a negative setup and a pin that's rejected.
+
+## Calls
+| Call | What it does |
+|-|-|
+| `load(pin, lookup)` | Calls your lookup once, checks the tables and returns a `PinTiming`. It fails with `Rejected { pin, problem }`, or with your lookup's own failure. |
+| `timing.window(slews, edge)` | Returns a `Window { start, end, setup, hold }`. It fails with `OutOfRange` only if an end is beyond what a `Time` can hold. |
+
+Load each pin once, and keep its `PinTiming`. With 7 × 7 tables, a load takes about 10 to 100 µs, and a window about 0.15 µs.
+
+- **The lookup is a `readonly fn`.** One that edits your library or writes a file doesn't compile.
+- **A `Time` is in nanoseconds,** with six exact decimal places, and reaches about 2.5 hours either side of 0. Convert a float with `Time.from_float(x, :ceiling)`.
+- **Setup and hold are rounded up** to the femtosecond, so a window is never narrower than the exact one.
+- **Both are signed.** A negative setup puts the whole window after the edge, and a negative hold puts it before.
+- **The two tables can have different axes.** A table doesn't vary along an axis that has only one point.
+
+A rejection prints as, for example, `pin DFF_X1/D has a bad setup table: the clock slew axis doesn't strictly increase at index 1`. Its `problem` is one of these.
+
+| Problem | When |
+|-|-|
+| `no_tables` | The lookup returned none. |
+| `bad_setup_table(flaw)`, `bad_hold_table(flaw)` | An axis is empty or doesn't strictly increase, or the values don't match the axes. |
+| `ends_before_start(slews)` | The exact setup + hold is negative at those slews, whether or not you'd ever ask about them. A sum of zero is allowed. |
+
+## What's proved
+For all tables, slews and edges:
+- Setup and hold are the exact bilinear values, rounded up to the femtosecond.
+- Each lies between the smallest and largest of the four entries around the query.
+- A query beyond an axis gives the same value as one at that axis's end.
+- The window runs from edge − setup to edge + hold, and never ends before it starts. It's only refused if an end doesn't fit in a `Time`.
+- Tables are accepted exactly when their axes are non-empty and strictly increase, their values match the axes, and setup + hold isn't negative at any slews. Otherwise the rejection's `pin` is the one that you asked for. That `load` checks and keeps the tables that the lookup returned is proved for a lookup in a Map.
+- The package's own code never panics.
+
+Which problem a rejection reports, the wording of messages, and passing on a lookup's failure are only tested. The package is also compared with a slow model on 2,000 random pairs of small tables.
