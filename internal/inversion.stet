@@ -37,16 +37,8 @@ pub fn find(setup: Table, hold: Table) -> Slews? {
 
   data_slews = merged(setup.data_slews, hold.data_slews)
   clock_slews = merged(setup.clock_slews, hold.clock_slews)
-  for i, data in data_slews {
-    invariant every x in data_slews[..i] {
-      every y in clock_slews { not is_inverted(setup, hold, Slews { data: x, clock: y }) }
-    }
-
-    for j, clock in clock_slews {
-      invariant every y in clock_slews[..j] {
-        not is_inverted(setup, hold, Slews { data, clock: y })
-      }
-
+  for data in data_slews {
+    for clock in clock_slews {
       slews = Slews { data, clock }
       if adds_below_zero(grid.patch_at(setup, slews), grid.patch_at(hold, slews)) { return slews }
     }

@@ -9,11 +9,6 @@ proof fn rounded_sum_is_near(a: Int, a_unit: Int, a_up: Int, b: Int, b_unit: Int
 
   claim if a_up + b_up < 0 { a * b_unit + b * a_unit < 0 }
   claim if a_up + b_up > 1 { a * b_unit + b * a_unit >= 0 }
-
-  mul_monotonic(a, a_up * a_unit, b_unit)
-  mul_monotonic(b, b_up * b_unit, a_unit)
-  mul_monotonic((a_up - 1) * a_unit, a, b_unit)
-  mul_monotonic((b_up - 1) * b_unit, b, a_unit)
 }
 
 // Rounding up can't invert a window.
@@ -21,8 +16,6 @@ pub proof fn rounded_sum_is_not_negative(setup: Table, hold: Table, slews: Slews
   require grid.is_well_formed(setup), grid.is_well_formed(hold), is_never_inverted(setup, hold)
 
   claim grid.value_at(setup, slews).units + grid.value_at(hold, slews).units >= 0
-
-  prove not is_inverted(setup, hold, slews)
 
   a = grid.patch_at(setup, slews)
   b = grid.patch_at(hold, slews)

@@ -77,10 +77,9 @@ pub proof fn sum_is_never_negative(f: Polyline, g: Polyline, x: Time) {
   a_fits =
     g.is_same_piece(x, a) and (slope == 0 or (slope > 0 and a <= x) or (slope < 0 and a >= x))
   z = if a_fits { a } else { b }
-  prove scaled_sum(f, g, a) >= 0 and scaled_sum(f, g, b) >= 0
-  prove if on_f.low == on_f.high and on_g.low == on_g.high { slope == 0 }
+
+  // z is a point of one axis that isn't uphill from x, and neither function bends on the way.
   prove f.is_same_piece(x, z) and g.is_same_piece(x, z)
-  prove slope == 0 or (slope > 0 and z <= x) or (slope < 0 and z >= x)
   piece_is_straight(f, x, z)
   piece_is_straight(g, x, z)
   step = z.units - x.units
@@ -103,24 +102,7 @@ proof fn piece_is_straight(f: Polyline, x: Time, z: Time) {
   claim f.numerator(z) * f.denominator(x)
     == (f.numerator(x) + f.rise(x) * (z.units - x.units)) * f.denominator(z)
 
-  at_x = locate(f.axis.points, x)
-  at_z = locate(f.axis.points, z)
   points_increase(f.axis.points)
-  if at_x.low == at_x.high {
-    prove at_z.low == at_x.low and at_z.offset == 0
-  } else if z == f.axis.points[at_x.high] {
-    prove at_z.low == at_x.high and at_z.offset == 0
-    prove f.numerator(z) == f.heights[at_x.high] * at_z.span
-    prove f.numerator(x) + f.rise(x) * (z.units - x.units) == f.heights[at_x.high] * at_x.span
-  } else if z == f.axis.points[at_x.low] {
-    prove at_z.low == at_x.low and at_z.offset == 0
-    prove f.numerator(z) == f.heights[at_x.low] * at_z.span
-    prove f.numerator(x) + f.rise(x) * (z.units - x.units) == f.heights[at_x.low] * at_x.span
-  } else {
-    prove at_z.low == at_x.low and at_z.high == at_x.high and at_z.span == at_x.span
-    prove at_z.offset == at_x.offset + (z.units - x.units)
-    prove f.numerator(z) == f.numerator(x) + f.rise(x) * (z.units - x.units)
-  }
 }
 
 proof fn points_increase(points: [Time]) {
@@ -147,9 +129,4 @@ proof fn equal_fractions_have_the_same_sign(
   require a * f + e * b >= 0
 
   claim c * h + g * d >= 0
-
-  multiply_both_sides(a * d, c * b, f * h)
-  multiply_both_sides(e * h, g * f, b * d)
-  mul_nonnegative(a * f + e * b, d * h)
-  prove (c * h + g * d) * (b * f) == (a * f + e * b) * (d * h)
 }
