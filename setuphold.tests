@@ -104,3 +104,8 @@ test "a window of no width is allowed" {
   window = constant_timing(setup: -0.02, hold: 0.02).window(mid_slews, edge: 10)
   expect window.start == 10.02 and window.end == 10.02
 }
+
+test "a window that's out of range names its pin and edge" {
+  expect "{OutOfRange { pin: d_pin, edge: 1.5 }}"
+    == "pin DFF_X1/D's window at 1.500000 ns is beyond the range of a Time"
+}
