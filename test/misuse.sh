@@ -1,0 +1,108 @@
+#!/bin/sh
+# Some rules are kept by the compiler, in the caller's own code, so no .tests file can break them.
+# This writes small callers, and checks which ones compile.
+set -eu
+
+mkdir -p tmp
+folder=$(mktemp -d tmp/misuse.XXXXXX)
+trap 'rm -rf "$folder"' EXIT
+
+# Checks a program whose main ends with the lines on standard input.
+check() {
+  cat > "$folder/caller.stet" <<END
+import io
+import setuphold { Pin, PinTables, PinTiming }
+
+port Cells {
+  find(pin: Pin) readonly -> PinTables?
+  evict(pin: Pin) -> PinTables?
+}
+
+shared type Library { pins: Map<Pin, PinTables> }
+
+fn Library.remove(edit self, pin: Pin) -> PinTables? { @pins.swap_remove(pin) }
+
+Library is Cells {
+  fn find(self, pin: Pin) -> PinTables? { @pins.get(pin) }
+  fn evict(edit self, pin: Pin) -> PinTables? { @remove(pin) }
+}
+
+fn main() {
+  pin = Pin { cell: "DFF_X1", name: "D" }
+  var pins = Map<Pin, PinTables>()
+$(cat)
+}
+END
+  stet check "$folder/caller.stet" > "$folder/log" 2>&1
+}
+
+fail() {
+  echo "$1"
+  cat "$folder/log"
+  exit 1
+}
+
+allowed() {
+  check || fail "This should compile: $1"
+}
+
+# The error's code is checked too, so that a typo in the caller doesn't count as a refusal.
+refused() {
+  if check; then fail "This shouldn't compile: $1"; fi
+  codes=$(sed -n 's/.*: error: \([a-z-]*\):.*/\1/p' "$folder/log" | sort -u)
+  [ "$codes" = "$2" ] || fail "This should be refused with $2 alone: $1"
+}
+
+allowed "a lookup that reads a Map" <<'END'
+  _ = setuphold.load(pin, wanted => pins.get(wanted))
+END
+
+refused "a lookup that edits a Map" capture-edited <<'END'
+  _ = setuphold.load(pin, wanted => pins.swap_remove(wanted))
+END
+
+refused "a lookup that edits a shared library" capture-edited <<'END'
+  var library = Library { pins }
+  _ = setuphold.load(pin, wanted => library.remove(wanted))
+END
+
+allowed "a lookup that reads through a port" <<'END'
+  with Cells = Library { pins } { _ = setuphold.load(pin, wanted => Cells.find(wanted)) }
+END
+
+refused "a lookup that edits through a port" effect-not-allowed <<'END'
+  with Cells = Library { pins } { _ = setuphold.load(pin, wanted => Cells.evict(wanted)) }
+END
+
+allowed "a lookup that reads a file" <<'END'
+  _ = setuphold.load(pin, wanted => {
+    _ = io.read("cells.lib")
+    pins.get(wanted)
+  })
+END
+
+refused "a lookup that writes a file" effect-not-allowed <<'END'
+  _ = setuphold.load(pin, wanted => {
+    io.save("cells.lib", "")
+    pins.get(wanted)
+  })
+END
+
+allowed "reading a PinTiming's pin and tables" <<'END'
+  timing = setuphold.load(pin, wanted => pins.get(wanted))
+  pins[timing.pin] = timing.tables
+END
+
+refused "editing tables after they were checked" private-field <<'END'
+  var timing = setuphold.load(pin, wanted => pins.get(wanted))
+  timing.tables.hold.values[0][0] = -1
+END
+
+refused "renaming a PinTiming's pin" private-field <<'END'
+  var timing = setuphold.load(pin, wanted => pins.get(wanted))
+  timing.pin.name = "SI"
+END
+
+refused "making a PinTiming from tables that weren't checked" private-field <<'END'
+  _ = PinTiming { pin, tables: pins[pin] }
+END
