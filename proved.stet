@@ -74,3 +74,32 @@ pub fn load_from_map(library: Map<Pin, PinTables>, pin: Pin) -> PinTiming {
 
   setuphold.load(pin, wanted => library.get(wanted))
 }
+
+// A caller's library, which may give any answer or fail, and needn't do the same twice.
+port Library {
+  find(pin: Pin) readonly -> PinTables? fails Unreadable
+}
+
+data Unreadable { reason: Text }
+
+pub fn load_from_any_library(pin: Pin) -> PinTiming {
+  // The lookup is called once, for the pin that was asked for.
+  claim Library.find.calls.size == 1
+  claim before Library.find(asked) { asked == pin }
+
+  claim every Library.find returned answer {
+    match answer {
+      none => fails Rejected(rejected) and rejected.pin == pin and rejected.problem is :no_tables
+      some(tables) => if tables.is_sound() {
+        succeeds and result.pin == pin and result.tables == tables
+      } else {
+        fails Rejected(rejected) and rejected.pin == pin
+      }
+    }
+  }
+
+  // The lookup's own failure is passed on unchanged.
+  claim every Library.find failed failure { fails Unreadable(passed_on) and passed_on == failure }
+
+  setuphold.load(pin, wanted => Library.find(wanted))
+}

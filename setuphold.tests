@@ -77,6 +77,24 @@ test "the lookup is asked for the pin" {
   expect false
 }
 
+port Cells {
+  find(pin: Pin) readonly -> PinTables?
+}
+
+test "the lookup is called once, whatever it returns" {
+  Cells.find.answer_next(each(some(sample), none, some(PinTables { ..sample, hold: scalar(-1) })))
+  _ = load(d_pin, pin => Cells.find(pin)) catch Rejected(_) {}
+  expect Cells.find.calls.map(call => call.args.pin) == [d_pin]
+}
+
+test "a PinTiming doesn't see later changes to the library" {
+  var library = Map.of_pairs([(d_pin, sample)])
+  timing = load(d_pin, pin => library.get(pin))
+  library[d_pin].hold = scalar(1)
+  expect timing.window(mid_slews, edge: 10).hold == 0.035
+  expect load(d_pin, pin => library.get(pin)).window(mid_slews, edge: 10).hold == 1
+}
+
 type LibraryError = unreadable
 
 fn unreadable_library(_pin: Pin) -> PinTables? { fail LibraryError.unreadable }
