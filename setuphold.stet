@@ -110,6 +110,10 @@ pub fn PinTiming.window(self, slews: Slews, edge: Time) -> Window fails OutOfRan
 
   claim fails
     == (min(earliest, latest) < Int.min_value() or max(earliest, latest) > Int.max_value())
+  claim if fails {
+    fails OutOfRange(refusal) and refusal == OutOfRange { pin: @pin, edge }
+  }
+
   claim if succeeds {
     result.setup == grid.value_at(@tables.setup, slews)
       and result.hold == grid.value_at(@tables.hold, slews)

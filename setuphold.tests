@@ -29,6 +29,11 @@ fn rejection_of(tables: PinTables) -> Text {
   "accepted"
 }
 
+fn refusal_of(timing: PinTiming, edge: Time) -> OutOfRange? {
+  _ = timing.window(mid_slews, edge) catch e { return e }
+  none
+}
+
 test "the window runs from edge minus setup to edge plus hold" {
   window = timing_of(sample).window(mid_slews, edge: 10)
   expect window == Window { start: 9.875, end: 10.035, setup: 0.125, hold: 0.035 }
@@ -57,10 +62,20 @@ test "a window that a Time can't hold is refused" {
   expect timing.window(mid_slews, latest - 1).end == latest
 
   edge = each(earliest + 0.999999, latest - 0.999999)
-  expect timing.window(mid_slews, edge) fails OutOfRange {
-    pin: Pin { cell: "DFF_X1", name: "D" },
-    ..,
-  }
+  expect refusal_of(timing, edge) == OutOfRange { pin: d_pin, edge }
+}
+
+test "a negative setup or hold can push the window out of range on the other side" {
+  earliest = Time.units(Int.min_value())
+  latest = Time.units(Int.max_value())
+
+  after = constant_timing(setup: -1, hold: 1)
+  expect after.window(mid_slews, latest - 1).start == latest
+  expect refusal_of(after, latest) == OutOfRange { pin: d_pin, edge: latest }
+
+  before = constant_timing(setup: 1, hold: -1)
+  expect before.window(mid_slews, earliest + 1).end == earliest
+  expect refusal_of(before, earliest) == OutOfRange { pin: d_pin, edge: earliest }
 }
 
 test "the lookup is asked for the pin" {
