@@ -16,10 +16,16 @@ pub spec fn is_axis(points: [Time]) -> Bool {
   points.size > 0 and every i in 1..points.size { points[i - 1] < points[i] }
 }
 
+pub spec fn stops_increasing_at(points: [Time], index: Int) -> Bool {
+  1 <= index < points.size
+    and points[index - 1] >= points[index]
+    and every i in 1..index { points[i - 1] < points[i] }
+}
+
 // Returns the index of the first point that isn't above the one before it.
 pub fn first_out_of_order(points: [Time]) -> Size? {
   claim (result is none) == every i in 1..points.size { points[i - 1] < points[i] }
-  claim if result is some(i) { 1 <= i < points.size and points[i - 1] >= points[i] }
+  claim if result is some(i) { stops_increasing_at(points, i) }
 
   for i in 1..points.size {
     if points[i - 1] >= points[i] { return i }

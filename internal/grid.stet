@@ -42,8 +42,31 @@ pub spec fn is_well_formed(table: Table) -> Bool {
     and every row in table.values { row.size == table.clock_slews.size }
 }
 
+// True if the table really has this flaw, and none that comes before it. The order is the data slew
+// axis, the clock slew axis, the number of rows, and then each row.
+pub spec fn is_first_flaw(flaw: Flaw, table: Table) -> Bool {
+  Table { data_slews, clock_slews, values } = table
+  has_axes = axis.is_axis(data_slews) and axis.is_axis(clock_slews)
+  match flaw {
+    :empty_axis(:data_slew) => data_slews.size == 0
+    :not_increasing(:data_slew, index) => axis.stops_increasing_at(data_slews, index)
+    :empty_axis(:clock_slew) => axis.is_axis(data_slews) and clock_slews.size == 0
+    :not_increasing(:clock_slew, index) =>
+      axis.is_axis(data_slews) and axis.stops_increasing_at(clock_slews, index)
+    :wrong_row_count(expected, found) =>
+      has_axes and expected == data_slews.size and found == values.size and found != expected
+    :wrong_row_size(row, expected, found) => has_axes
+      and row < values.size == data_slews.size
+      and expected == clock_slews.size
+      and found == values[row].size
+      and found != expected
+      and every i in 0..row { values[i].size == expected }
+  }
+}
+
 pub fn first_flaw(table: Table) -> Flaw? {
   claim (result is none) == is_well_formed(table)
+  claim if result is some(flaw) { is_first_flaw(flaw, table) }
 
   if axis_flaw(:data_slew, table.data_slews) is some(flaw) { return flaw }
   if axis_flaw(:clock_slew, table.clock_slews) is some(flaw) { return flaw }

@@ -64,9 +64,25 @@ test "the values have to match the axes" {
   expect first_flaw(ragged) == :wrong_row_size(row: 1, expected: 2, found: 3)
 }
 
+test "flaws are reported in the order data slews, clock slews, row count and rows" {
+  var table = Table { data_slews: [1, 1, 0], clock_slews: [], values: [[1], []] }
+  expect first_flaw(table) == :not_increasing(:data_slew, 1)
+  table.data_slews = [1, 2, 3]
+  expect first_flaw(table) == :empty_axis(:clock_slew)
+  table.clock_slews = [1, 2]
+  expect first_flaw(table) == :wrong_row_count(expected: 3, found: 2)
+  table.values.push([1, 2])
+  expect first_flaw(table) == :wrong_row_size(row: 0, expected: 2, found: 1)
+}
+
 test "a flaw says where it is" {
   expect "{Flaw.empty_axis(:clock_slew)}" == "the clock slew axis is empty"
   expect "{Flaw.wrong_row_count(expected: 3, found: 1)}" == "it has 1 row for 3 data slews"
   expect "{Flaw.wrong_row_size(row: 1, expected: 2, found: 3)}"
     == "row 1 has 3 values for 2 clock slews"
+  expect "{Flaw.wrong_row_count(expected: 1, found: 0)}" == "it has 0 rows for 1 data slew"
+  expect "{Flaw.wrong_row_size(row: 0, expected: 1, found: 2)}"
+    == "row 0 has 2 values for 1 clock slew"
+  expect "{Flaw.wrong_row_size(row: 0, expected: 2, found: 1)}"
+    == "row 0 has 1 value for 2 clock slews"
 }
