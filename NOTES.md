@@ -14,8 +14,9 @@
 6. Looking a pin up never changes my cell library.
 
 ## Other rules
-- Only a pin's first problem is reported. The setup table is checked first, then the hold table, and then their sum, from the smallest data slew and clock slew up.
+- Only a pin's first problem is reported. The setup table is checked first, then the hold table, and then their sum.
 - Within a table, the data slew axis is checked first, then the clock slew axis, then the number of rows, and then each row from the top.
+- A window that would end before it starts is reported at a data slew and a clock slew from the two tables' axes. It's the smallest such data slew, and then the smallest clock slew.
 - Indexes and rows in messages count from 0.
 - A slew can be negative, on an axis or in a query, and is treated like any other number.
 - A `PinTiming` has its own copy of the tables, so it doesn't see later changes to the library.

@@ -23,6 +23,36 @@ pub spec fn is_never_inverted(setup: Table, hold: Table) -> Bool {
   every slews: Slews { not is_inverted(setup, hold, slews) }
 }
 
+// True if the window is inverted at this corner, and at none with a smaller data slew, or with the
+// same one and a smaller clock slew.
+pub spec fn is_first_inverted(setup: Table, hold: Table, slews: Slews) -> Bool {
+  require grid.is_well_formed(setup), grid.is_well_formed(hold)
+
+  is_corner(setup, hold, slews)
+    and is_inverted(setup, hold, slews)
+    and is_sound_before(setup, hold, slews)
+}
+
+spec fn is_sound_before(setup: Table, hold: Table, slews: Slews) -> Bool {
+  require grid.is_well_formed(setup), grid.is_well_formed(hold)
+
+  every other: Slews {
+    if is_corner(setup, hold, other) and comes_before(other, slews) {
+      not is_inverted(setup, hold, other)
+    }
+  }
+}
+
+spec fn comes_before(a: Slews, b: Slews) -> Bool {
+  a.data < b.data or (a.data == b.data and a.clock < b.clock)
+}
+
+// True if each slew is a point on that axis of either table.
+spec fn is_corner(setup: Table, hold: Table, slews: Slews) -> Bool {
+  (setup.data_slews.has(slews.data) or hold.data_slews.has(slews.data))
+    and (setup.clock_slews.has(slews.clock) or hold.clock_slews.has(slews.clock))
+}
+
 spec fn sum_is_negative(a: Patch, b: Patch) -> Bool {
   a.numerator() * b.denominator() + b.numerator() * a.denominator() < 0
 }
@@ -32,15 +62,26 @@ spec fn sum_is_negative(a: Patch, b: Patch) -> Bool {
 pub fn find(setup: Table, hold: Table) -> Slews? {
   proved require grid.is_well_formed(setup), grid.is_well_formed(hold)
 
-  claim if result is some(slews) { is_inverted(setup, hold, slews) }
+  claim if result is some(slews) { is_first_inverted(setup, hold, slews) }
   claim if result is none { is_never_inverted(setup, hold) }
 
   data_slews = merged(setup.data_slews, hold.data_slews)
   clock_slews = merged(setup.clock_slews, hold.clock_slews)
-  for data in data_slews {
-    for clock in clock_slews {
+  for row, data in data_slews {
+    invariant every x in data_slews[..row] {
+      every y in clock_slews { not is_inverted(setup, hold, Slews { data: x, clock: y }) }
+    }
+
+    for column, clock in clock_slews {
+      invariant every y in clock_slews[..column] {
+        not is_inverted(setup, hold, Slews { data, clock: y })
+      }
+
       slews = Slews { data, clock }
-      if adds_below_zero(grid.patch_at(setup, slews), grid.patch_at(hold, slews)) { return slews }
+      if adds_below_zero(grid.patch_at(setup, slews), grid.patch_at(hold, slews)) {
+        proof earlier_corners_were_tried(setup, hold, data_slews, clock_slews, row, column)
+        return slews
+      }
     }
   }
 
@@ -54,6 +95,8 @@ pub fn find(setup: Table, hold: Table) -> Slews? {
 fn merged(a: [Time], b: [Time]) -> List<Time> {
   claim every point in a { result.has(point) }
   claim every point in b { result.has(point) }
+  claim every point in result { a.has(point) or b.has(point) }
+  claim result.is_sorted()
 
   var points = a + b
   points.sort()

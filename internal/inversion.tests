@@ -12,6 +12,18 @@ test "one bad entry is found" {
   expect find(setup, hold) == Slews { data: 2, clock: 3 }
 }
 
+test "of several bad corners, the smallest data slew is reported, and then clock slew" {
+  setup = Table { data_slews: [2, 3], clock_slews: [5, 6], values: [[0, 0], [0, 0]] }
+  hold = Table {
+    data_slews: [0, 1, 4],
+    clock_slews: [1, 2, 7],
+    values: [[0, 0, 0], [0, -1, -9], [-9, -9, -9]],
+  }
+
+  expect find(setup, hold) == Slews { data: 1, clock: 2 }
+  expect find(hold, setup) == Slews { data: 1, clock: 2 }
+}
+
 test "a window of no width isn't inverted, even where the values are fractions" {
   expect find(by_data_slew([0, 3], [0, 1]), by_data_slew([0, 3], [0, -1])) is none
 

@@ -56,6 +56,48 @@ proof fn corners_are_enough(setup: Table, hold: Table, xs: [Time], ys: [Time], s
   holds_along_column(setup, hold, slews)
 }
 
+// In sorted axes, each corner that comes before (row, column) is in an earlier row, or earlier in
+// the same one.
+proof fn earlier_corners_were_tried(
+  setup: Table,
+  hold: Table,
+  xs: [Time],
+  ys: [Time],
+  row: Size,
+  column: Size,
+) {
+  require grid.is_well_formed(setup), grid.is_well_formed(hold)
+  require xs.is_sorted(), ys.is_sorted(), row < xs.size, column < ys.size
+  require every x in setup.data_slews { xs.has(x) }, every x in hold.data_slews { xs.has(x) }
+  require every y in setup.clock_slews { ys.has(y) }, every y in hold.clock_slews { ys.has(y) }
+  require every x in xs[..row] {
+    every y in ys { not is_inverted(setup, hold, Slews { data: x, clock: y }) }
+  }
+
+  require every y in ys[..column] {
+    not is_inverted(setup, hold, Slews { data: xs[row], clock: y })
+  }
+
+  spec here = Slews { data: xs[row], clock: ys[column] }
+
+  claim is_sound_before(setup, hold, here)
+
+  prove every other: Slews {
+    if is_corner(setup, hold, other) and comes_before(other, here) {
+      not is_inverted(setup, hold, other)
+    }
+  } by {
+    if is_corner(setup, hold, other) and comes_before(other, here) {
+      prove xs.has(other.data) and ys.has(other.clock)
+      if other.data < here.data {
+        prove xs[..row].has(other.data)
+      } else {
+        prove ys[..column].has(other.clock)
+      }
+    }
+  }
+}
+
 spec fn entry(table: Table, row: Int, column: Int) -> Int {
   if 0 <= row < table.values.size and 0 <= column < table.values[row].size {
     table.values[row][column].units
