@@ -93,7 +93,9 @@ pub fn load_from_any_library(pin: Pin) -> PinTiming {
       some(tables) => if tables.is_sound() {
         succeeds and result.pin == pin and result.tables == tables
       } else {
-        fails Rejected(rejected) and rejected.pin == pin
+        fails Rejected(rejected)
+          and rejected.pin == pin
+          and tables.has_first_problem(rejected.problem)
       }
     }
   }

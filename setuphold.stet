@@ -42,6 +42,19 @@ pub type Problem =
   | bad_hold_table(Flaw)
   | ends_before_start(Slews)
 
+// True if the tables really have this problem, and none that comes before it. The order is the
+// setup table, the hold table, and then their sum.
+internal spec fn PinTables.has_first_problem(self, problem: Problem) -> Bool {
+  match problem {
+    :no_tables => false
+    :bad_setup_table(flaw) => grid.is_first_flaw(flaw, @setup)
+    :bad_hold_table(flaw) => grid.is_well_formed(@setup) and grid.is_first_flaw(flaw, @hold)
+    :ends_before_start(slews) => grid.is_well_formed(@setup)
+      and grid.is_well_formed(@hold)
+      and inversion.is_first_inverted(@setup, @hold, slews)
+  }
+}
+
 pub data Rejected { pin: Pin, problem: Problem }
 
 pub Rejected is Shown {
@@ -87,7 +100,9 @@ fn PinTiming.new(pin: Pin, take tables: PinTables) -> PinTiming fails Rejected {
   claim if (old tables).is_sound() {
     succeeds and result.pin == pin and result.tables == old tables
   } else {
-    fails Rejected(rejected) and rejected.pin == pin
+    fails Rejected(rejected)
+      and rejected.pin == pin
+      and (old tables).has_first_problem(rejected.problem)
   }
 
   if tables.problem() is some(problem) { fail Rejected { pin, problem } }
@@ -96,6 +111,7 @@ fn PinTiming.new(pin: Pin, take tables: PinTables) -> PinTiming fails Rejected {
 
 fn PinTables.problem(self) -> Problem? {
   claim (result is none) == @is_sound()
+  claim if result is some(problem) { @has_first_problem(problem) }
 
   if grid.first_flaw(@setup) is some(flaw) { return :bad_setup_table(flaw) }
   if grid.first_flaw(@hold) is some(flaw) { return :bad_hold_table(flaw) }

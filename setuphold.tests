@@ -133,6 +133,15 @@ test "tables whose window would end before it starts are rejected with the pin n
     == "pin DFF_X1/D has a window that would end before it starts, at data slew 0.000000 ns and clock slew 1.000000 ns"
 }
 
+test "the setup table's problem is reported first, then the hold table's, and then their sum's" {
+  ragged = Table { ..scalar(-1), values: [[-1, -1]] }
+  empty = Table { ..scalar(-1), data_slews: [] }
+  expect rejection_of(PinTables { setup: ragged, hold: empty })
+    == "pin DFF_X1/D has a bad setup table: row 0 has 2 values for 1 clock slew"
+  expect rejection_of(PinTables { setup: scalar(-1), hold: ragged })
+    == "pin DFF_X1/D has a bad hold table: row 0 has 2 values for 1 clock slew"
+}
+
 test "a window of no width is allowed" {
   window = constant_timing(setup: -0.02, hold: 0.02).window(mid_slews, edge: 10)
   expect window.start == 10.02 and window.end == 10.02
