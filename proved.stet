@@ -103,5 +103,7 @@ pub fn load_from_any_library(pin: Pin) -> PinTiming {
   // The lookup's own failure is passed on unchanged.
   claim every Library.find failed failure { fails Unreadable(passed_on) and passed_on == failure }
 
+  claim terminates
+
   setuphold.load(pin, wanted => Library.find(wanted))
 }

@@ -138,6 +138,7 @@ pub fn PinTiming.window(self, slews: Slews, edge: Time) -> Window fails OutOfRan
   }
 
   claim if succeeds { result.start <= result.end }
+  claim terminates
 
   proof inversion.rounded_sum_is_not_negative(@tables.setup, @tables.hold, slews)
   setup = grid.value_at(@tables.setup, slews)
