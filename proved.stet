@@ -1,6 +1,6 @@
 // SPEC.md's rules, as laws. This file is only here for its proofs. `PinTiming.window` claims that
 // its setup and hold are `grid.value_at`'s, so the laws about that function hold for every window.
-import ./internal/axis
+import ./internal/axis { Time }
 import ./internal/grid { Slews, Table }
 import ./setuphold { Pin, PinTables, PinTiming, Rejected }
 
@@ -19,6 +19,36 @@ pub proof fn value_is_bilinear_and_rounded_up(table: Table, slews: Slews) {
   spec value = grid.value_at(table, slews).units
 
   claim (value - 1) * area < sum <= value * area
+
+  // `is_sound` judges setup + hold by this fraction, so it has to be the exact value too.
+  spec patch = grid.patch_at(table, slews)
+
+  claim patch.numerator() == sum and patch.denominator() == area
+}
+
+// This doesn't go by `axis.locate`, as the laws around it do.
+pub proof fn value_on_the_grid_is_that_entry(table: Table, row: Size, column: Size) {
+  require grid.is_well_formed(table), row < table.data_slews.size, column < table.clock_slews.size
+
+  spec slews = Slews { data: table.data_slews[row], clock: table.clock_slews[column] }
+
+  claim grid.value_at(table, slews) == table.values[row][column]
+
+  point_is_located_at_itself(table.data_slews, row)
+  point_is_located_at_itself(table.clock_slews, column)
+  value_is_bilinear_and_rounded_up(table, slews)
+}
+
+proof fn point_is_located_at_itself(points: [Time], index: Size) {
+  require axis.is_axis(points), index < points.size
+
+  spec at = axis.locate(points, points[index])
+
+  claim at.low == index and at.offset == 0
+
+  prove every j in 0..points.size {
+    every i in 0..j { points[i] < points[j] }
+  }
 }
 
 pub proof fn value_is_between_the_entries_around_it(table: Table, slews: Slews) {
