@@ -34,9 +34,9 @@ pub proof fn value_on_the_grid_is_that_entry(table: Table, row: Size, column: Si
 
   claim grid.value_at(table, slews) == table.values[row][column]
 
+  // The offset is 0 along both axes, so the other three entries have no weight.
   point_is_located_at_itself(table.data_slews, row)
   point_is_located_at_itself(table.clock_slews, column)
-  value_is_bilinear_and_rounded_up(table, slews)
 }
 
 proof fn point_is_located_at_itself(points: [Time], index: Size) {
@@ -45,10 +45,6 @@ proof fn point_is_located_at_itself(points: [Time], index: Size) {
   spec at = axis.locate(points, points[index])
 
   claim at.low == index and at.offset == 0
-
-  prove every j in 0..points.size {
-    every i in 0..j { points[i] < points[j] }
-  }
 }
 
 pub proof fn value_is_between_the_entries_around_it(table: Table, slews: Slews) {

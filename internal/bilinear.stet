@@ -106,9 +106,11 @@ proof fn sum_is_within_corners(corners: Corners, row: Position, column: Position
     <= corners.weighted_sum(row, column)
     <= most * row.span * column.span
 
-  // Each row's value is within the bounds, and so is any value between the two.
+  // Each row's value is within the bounds.
   weighted_is_within(corners.top_left, corners.top_right, column, least, most)
   weighted_is_within(corners.bottom_left, corners.bottom_right, column, least, most)
+
+  // So is any value between the two.
   top = weighted(corners.top_left, corners.top_right, column)
   bottom = weighted(corners.bottom_left, corners.bottom_right, column)
   weighted_is_within(top, bottom, row, least * column.span, most * column.span)

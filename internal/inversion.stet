@@ -68,11 +68,13 @@ pub fn find(setup: Table, hold: Table) -> Slews? {
   data_slews = merged(setup.data_slews, hold.data_slews)
   clock_slews = merged(setup.clock_slews, hold.clock_slews)
   for row, data in data_slews {
+    // No corner in an earlier row is inverted.
     invariant every x in data_slews[..row] {
       every y in clock_slews { not is_inverted(setup, hold, Slews { data: x, clock: y }) }
     }
 
     for column, clock in clock_slews {
+      // Nor is an earlier one in this row.
       invariant every y in clock_slews[..column] {
         not is_inverted(setup, hold, Slews { data, clock: y })
       }

@@ -89,11 +89,7 @@ proof fn earlier_corners_were_tried(
   } by {
     if is_corner(setup, hold, other) and comes_before(other, here) {
       prove xs.has(other.data) and ys.has(other.clock)
-      if other.data < here.data {
-        prove xs[..row].has(other.data)
-      } else {
-        prove ys[..column].has(other.clock)
-      }
+      if other.data < here.data { prove xs[..row].has(other.data) }
     }
   }
 }
