@@ -52,11 +52,20 @@ A rejection prints as, for example, `pin DFF_X1/D has a bad setup table: the clo
 
 ## What's proved
 For all tables, slews and edges:
-- Setup and hold are the exact bilinear values, rounded up to the femtosecond.
+- Setup and hold are the exact bilinear values, rounded up to the femtosecond. A query on a table's grid gives that entry.
 - Each lies between the smallest and largest of the four entries around the query.
 - A query beyond an axis gives the same value as one at that axis's end.
-- The window runs from edge − setup to edge + hold, and never ends before it starts. It's only refused if an end doesn't fit in a `Time`.
-- Tables are accepted exactly when their axes are non-empty and strictly increase, their values match the axes, and setup + hold isn't negative at any slews. Otherwise the rejection's `pin` is the one that you asked for. That `load` checks and keeps the tables that the lookup returned is proved for a lookup in a Map.
-- The package's own code never panics.
+- The window runs from edge − setup to edge + hold, and never ends before it starts. It's refused exactly when an end doesn't fit in a `Time`, and the refusal has the pin and the edge that you asked about.
+- `load` calls the lookup once, for your pin. If the lookup fails, that failure is passed on, and if it returns none, the pin is rejected with `no_tables`.
+- Tables are accepted, and kept unchanged, exactly when their axes are non-empty and strictly increase, their values match the axes, and setup + hold isn't negative at any slews.
+- A rejection has your pin and its first problem, in the order that NOTES.md gives, with the right axis, index, row, counts or slews.
+- The package's own code never panics. `window` always ends, and so does `load` if your lookup does.
 
-Which problem a rejection reports, the wording of messages, and passing on a lookup's failure are only tested. The package is also compared with a slow model on 2,000 random pairs of small tables.
+**Where the proofs stop.** A function that takes a closure is only proved for the closures that it's given. So proved.stet gives `load` a lookup in a Map, and one that may return anything or fail, with a failure type of its own. Nothing is proved about your lookup's code. The proofs rely on the claims of Stet's `big` and standard libraries, and don't cover running out of memory.
+
+## What's checked in other ways
+- **The compiler** refuses a lookup that changes your library, and code that builds or edits a `PinTiming` without `load`. test/misuse.sh checks that it still does, and that a lookup which only reads is accepted. The compiler also checks that interpolating a value never allocates.
+- **Only tested:** the wording of messages, including the pin's name in them; that a `PinTiming` doesn't see later changes to the library; and the example above, which test/readme.sh runs in a new project. The package is also compared with a slow model on 2,000 random pairs of small tables.
+- **Measured by hand:** the times for a load and a window. No test checks them.
+
+No rule is left to a check at run time. To run everything, use `stet prove --thorough` and then `stet test --thorough --scripts`.
