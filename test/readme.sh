@@ -1,5 +1,5 @@
 #!/bin/sh
-# Adds the package to a new project, with no grants, and runs README.md's example there.
+# Adds the package to a new project, with no grants, releases README.md's example, and runs it.
 set -eu
 
 package=$PWD
@@ -11,9 +11,12 @@ stet new . tool empty > /dev/null
 stet add "$package" chip/setuphold > /dev/null
 sed -n '/^```stet$/,/^```$/{/^```/!p;}' "$package/README.md" > src/main.stet
 
+# `stet run` wouldn't do, since it skips the proofs that a release needs.
+stet release
+
 # The example says what it prints, in a comment.
 expected=$(sed -n 's|.*Console.print(.*)  // ||p' src/main.stet)
-printed=$(stet run)
+printed=$(out/main)
 if [ -z "$expected" ] || [ "$printed" != "$expected" ]; then
   echo "README.md's example printed \"$printed\", and not \"$expected\"."
   exit 1
