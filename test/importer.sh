@@ -1,0 +1,48 @@
+#!/bin/sh
+# An importer proves the package's claims again, and a proof that passes here can fail there. So
+# this proves a program that makes every public call, and relies on what each one promises.
+set -eu
+
+package=$PWD
+project=$(mktemp -d)
+trap 'rm -rf "$project"' EXIT
+cd "$project"
+
+stet new . tool empty > /dev/null
+stet add "$package" chip/setuphold > /dev/null
+cat > src/main.stet <<'END'
+import chip/setuphold { OutOfRange, Pin, PinTables, PinTiming, Rejected, Slews, Time, Window }
+
+must not panic
+must terminate
+
+pub fn timing_of(library: Map<Pin, PinTables>, pin: Pin) -> PinTiming {
+  claim if library.get(pin) is some(tables) and tables.is_sound() {
+    succeeds and result.pin == pin and result.tables == tables
+  } else {
+    fails Rejected(rejected) and rejected.pin == pin
+  }
+
+  setuphold.load(pin, wanted => library.get(wanted))
+}
+
+pub fn window_of(timing: PinTiming, slews: Slews, edge: Time) -> Window {
+  claim if succeeds {
+    result.start == edge - result.setup
+      and result.end == edge + result.hold
+      and result.start <= result.end
+  } else {
+    fails OutOfRange(refusal) and refusal == OutOfRange { pin: timing.pin, edge }
+  }
+
+  timing.window(slews, edge)
+}
+
+fn main() {
+  timing = timing_of(Map(), Pin { cell: "DFF_X1", name: "D" })
+  _ = window_of(timing, Slews { data: 0, clock: 0 }, edge: 0)
+}
+END
+
+# An importer has neither proofs/ nor the proofs that this machine has cached for the package.
+stet prove --fresh
