@@ -6,6 +6,10 @@ import ./bilinear { weighted }
 // This isn't a spec type, so its points are known to be Times that `locate` can take.
 pub data Axis { points: List<Time> }
 
+// A Time in proof code has no limits, but `locate` needs one that code can hold. The prover infers
+// that in this project, and doesn't in an importer's.
+type Slew = Time where Int.min_value() <= it.units <= Int.max_value()
+
 pub spec data Polyline { axis: Axis, heights: List<Int> }
 
 pub spec fn Polyline.is_valid(self) -> Bool {
@@ -13,28 +17,28 @@ pub spec fn Polyline.is_valid(self) -> Bool {
 }
 
 // The function's value at x is `numerator(x) / denominator(x)`.
-pub spec fn Polyline.numerator(self, x: Time) -> Int {
+pub spec fn Polyline.numerator(self, x: Slew) -> Int {
   require @is_valid()
 
   at = locate(@axis.points, x)
   weighted(@heights[at.low], @heights[at.high], at)
 }
 
-pub spec fn Polyline.denominator(self, x: Time) -> Int {
+pub spec fn Polyline.denominator(self, x: Slew) -> Int {
   require @is_valid()
 
   locate(@axis.points, x).span
 }
 
 // The sum of the two functions at x, multiplied by both denominators.
-pub spec fn scaled_sum(f: Polyline, g: Polyline, x: Time) -> Int {
+pub spec fn scaled_sum(f: Polyline, g: Polyline, x: Slew) -> Int {
   require f.is_valid(), g.is_valid()
 
   f.numerator(x) * g.denominator(x) + g.numerator(x) * f.denominator(x)
 }
 
 // The function's slope at x is `rise(x) / denominator(x)`.
-spec fn Polyline.rise(self, x: Time) -> Int {
+spec fn Polyline.rise(self, x: Slew) -> Int {
   require @is_valid()
 
   at = locate(@axis.points, x)
@@ -42,7 +46,7 @@ spec fn Polyline.rise(self, x: Time) -> Int {
 }
 
 // True if z is on the same straight piece as x, counting both of its ends.
-spec fn Polyline.is_same_piece(self, x: Time, z: Time) -> Bool {
+spec fn Polyline.is_same_piece(self, x: Slew, z: Slew) -> Bool {
   require @is_valid()
 
   at = locate(@axis.points, x)
@@ -58,7 +62,7 @@ spec fn Polyline.is_same_piece(self, x: Time, z: Time) -> Bool {
 }
 
 // The sum is linear around x, so going downhill from x reaches a point of one of the axes.
-pub proof fn sum_is_never_negative(f: Polyline, g: Polyline, x: Time) {
+pub proof fn sum_is_never_negative(f: Polyline, g: Polyline, x: Slew) {
   require f.is_valid(), g.is_valid()
   require every z in f.axis.points { scaled_sum(f, g, z) >= 0 }
   require every z in g.axis.points { scaled_sum(f, g, z) >= 0 }
@@ -96,7 +100,7 @@ pub proof fn sum_is_never_negative(f: Polyline, g: Polyline, x: Time) {
   prove scaled_sum(f, g, x) + slope * step >= 0
 }
 
-proof fn piece_is_straight(f: Polyline, x: Time, z: Time) {
+proof fn piece_is_straight(f: Polyline, x: Slew, z: Slew) {
   require f.is_valid(), f.is_same_piece(x, z)
 
   claim f.numerator(z) * f.denominator(x)
