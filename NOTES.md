@@ -12,6 +12,7 @@
 4. The window runs from edge − setup to edge + hold, whatever their signs, and never ends before it starts.
 5. A table whose axes don't strictly increase, or whose window would end before it starts, is rejected with my pin named. A sound table is never rejected.
 6. Looking a pin up never changes my cell library.
+7. The package never stops my program from being proved and released.
 
 ## Other rules
 - Only a pin's first problem is reported. The setup table is checked first, then the hold table, and then their sum.

@@ -2,7 +2,7 @@
 
 A Stet package that computes the window around a clock edge in which a flip-flop's data must be stable. You supply a lookup for a pin's setup and hold tables, each indexed by data slew and clock slew. The package interpolates both bilinearly, clamps a slew that's beyond an axis to that axis's end, and returns the window from edge − setup to edge + hold.
 
-Add it to your program with `stet add PATH/TO/THIS/FOLDER chip/setuphold`.
+Add it to your program with `stet add PATH/TO/THIS/FOLDER chip/setuphold`. Your first `stet prove` or `stet release` proves some of the package's claims again, which takes about 15 seconds.
 
 ```stet
 import chip/setuphold { Pin, PinTables, Slews, Table }
@@ -65,7 +65,7 @@ For all tables, slews and edges:
 
 ## What's checked in other ways
 - **The compiler** refuses a lookup that changes your library, and code that builds or edits a `PinTiming` without `load`. test/misuse.sh checks that it still does, and that a lookup which only reads is accepted. The compiler also checks that interpolating a value never allocates.
-- **Only tested:** the wording of messages, including the pin's name in them; that a `PinTiming` doesn't see later changes to the library; and the example above, which test/readme.sh runs in a new project. The package is also compared with a slow model on 2,000 random pairs of small tables.
+- **Only tested:** the wording of messages, including the pin's name in them; that a `PinTiming` doesn't see later changes to the library; and that a program which imports the package can be proved and released. For that, test/readme.sh releases and runs the example above, and test/importer.sh proves a caller that relies on `load` and `window`, each in a new project. The package is also compared with a slow model on 2,000 random pairs of small tables.
 - **Measured by hand:** the times for a load and a window. No test checks them.
 
 No rule is left to a check at run time. To run everything, use `stet prove --thorough` and then `stet test --thorough --scripts`.
