@@ -36,7 +36,7 @@ demo/main.stet is a longer example, with a negative setup and a pin that's rejec
 
 Load each pin once, and keep its `PinTiming`. With 7 × 7 tables, a load takes about 10 to 100 µs, and a window about 0.15 µs.
 
-- **The lookup is a `readonly fn`.** One that edits your library or writes a file doesn't compile.
+- **The lookup is a `readonly fn`.** One that edits your library or writes a file doesn't compile. The exception is a web page, where Stet lets `readonly` code edit the page's vars, so a library that's kept in one isn't protected.
 - **A `Time` is in nanoseconds,** with six exact decimal places, and reaches about 2.5 hours either side of 0. Convert a float with `Time.from_float(x, :ceiling)`.
 - **Setup and hold are rounded up** to the femtosecond, so a window is never narrower than the exact one.
 - **Both are signed.** A negative setup puts the whole window after the edge, and a negative hold puts it before.
@@ -64,7 +64,7 @@ For all tables, slews and edges:
 **Where the proofs stop.** A function that takes a closure is only proved for the closures that it's given. So proved.stet gives `load` a lookup in a Map, and one that may return anything or fail, with a failure type of its own. Nothing is proved about your lookup's code. The proofs rely on the claims of Stet's `big` and standard libraries, and don't cover running out of memory.
 
 ## What's checked in other ways
-- **The compiler** refuses a lookup that changes your library, and code that builds or edits a `PinTiming` without `load`. test/misuse.sh checks that it still does, and that a lookup which only reads is accepted. The compiler also checks that interpolating a value never allocates.
+- **The compiler** refuses a lookup that changes your library, except in a web page, and code that builds or edits a `PinTiming` without `load`. test/misuse.sh checks that it still does, and that a lookup which only reads is accepted. The compiler also checks that interpolating a value never allocates.
 - **Only tested:** the wording of messages, including the pin's name in them; that a `PinTiming` doesn't see later changes to the library; and that a program which imports the package can be proved and released. For that, test/readme.sh releases and runs the example above, and test/importer.sh proves a caller that relies on `load` and `window`, each in a new project. The package is also compared with a slow model on 2,000 random pairs of small tables.
 - **Measured by hand:** the times for a load and a window. No test checks them.
 
