@@ -5,6 +5,7 @@
 - **Does one bad corner reject the whole pin?** SPEC.md rejects "a table whose window would end before it starts". That's taken to mean at any slews at all, and not only at those being asked about. A library with setup + hold < 0 in a corner that a design never reaches is still rejected for that pin.
 - **How fine is a time?** SPEC.md gives no unit or precision. Times are nanoseconds with six exact decimal places, so a caller has to round anything finer than a femtosecond.
 - **Does the library have to be protected in a web page too?** The lookup is a `readonly fn`, as SPEC.md advises, but in a page Stet lets one edit the page's vars. So `wanted => @library.swap_remove(wanted)` compiles there, and removes the pin. A `pure fn` would refuse that, but it would also refuse a lookup that only reads a page's var, a file or a `readonly` port.
+- **How large can a table be?** SPEC.md gives no limit, so there's none. A load's time grows with the number of data slews in the two tables times the number of clock slews, which can be the square of their size. Tables from someone who isn't trusted would need a limit.
 
 ## Rules that must always hold
 1. My setup and hold are the bilinear interpolation of my tables, and rounding never makes the window narrower than that.

@@ -34,7 +34,7 @@ demo/main.stet is a longer example, with a negative setup and a pin that's rejec
 | `load(pin, lookup)` | Calls your lookup once, checks the tables and returns a `PinTiming`. It fails with `Rejected { pin, problem }`, or with your lookup's own failure. |
 | `timing.window(slews, edge)` | Returns a `Window { start, end, setup, hold }`. It fails with `OutOfRange` only if an end is beyond what a `Time` can hold. |
 
-Load each pin once, and keep its `PinTiming`. With 7 × 7 tables, a load takes about 10 to 100 µs, and a window about 0.15 µs.
+Load each pin once, and keep its `PinTiming`. With 7 × 7 tables, a load takes about 10 to 100 µs, and a window about 0.15 µs. A load tries every data slew of either table with every clock slew of either. So a 4,000 × 1 setup table with a 1 × 4,000 hold table takes 2 to 7 seconds.
 
 - **The lookup is a `readonly fn`.** One that edits your library or writes a file doesn't compile. The exception is a web page, where Stet lets `readonly` code edit the page's vars, so a library that's kept in one isn't protected.
 - **A `Time` is in nanoseconds,** with six exact decimal places, and reaches about 2.5 hours either side of 0. Convert a float with `Time.from_float(x, :ceiling)`.

@@ -119,7 +119,7 @@ pub fn patch_at(table: Table, slews: Slews) -> Patch {
 pub fn value_at(table: Table, slews: Slews) -> Time {
   proved require is_well_formed(table)
 
-  // A query never copies the table, which would make it slow without changing its answer.
+  // This never copies the table, which would make it slow without changing its answer.
   claim never allocates
 
   Time.units(patch_at(table, slews).value())
