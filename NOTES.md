@@ -1,11 +1,7 @@
 # Notes
 
 ## Open questions about the spec
-- **Which sign puts the window after the edge?** SPEC.md's opening says a negative *hold* does, and its body says a negative *setup* does. By its formula, edge − setup to edge + hold, only a negative setup can, and a negative hold can put the window *before* the edge. The package follows the formula.
-- **Does one bad corner reject the whole pin?** SPEC.md rejects "a table whose window would end before it starts". That's taken to mean at any slews at all, and not only at those being asked about. A library with setup + hold < 0 in a corner that a design never reaches is still rejected for that pin.
-- **How fine is a time?** SPEC.md gives no unit or precision. Times are nanoseconds with six exact decimal places, so a caller has to round anything finer than a femtosecond.
-- **Does the library have to be protected in a web page too?** The lookup is a `readonly fn`, as SPEC.md advises, but in a page Stet lets one edit the page's vars. So `wanted => @library.swap_remove(wanted)` compiles there, and removes the pin. A `pure fn` would refuse that, but it would also refuse a lookup that only reads a page's var, a file or a `readonly` port.
-- **How large can a table be?** SPEC.md gives no limit, so there's none. A load's time grows with the number of data slews in the two tables times the number of clock slews, which can be the square of their size. Tables from someone who isn't trusted would need a limit.
+None.
 
 ## Rules that must always hold
 1. My setup and hold are the bilinear interpolation of my tables, and rounding never makes the window narrower than that.
@@ -13,13 +9,27 @@
 3. A query beyond an axis gives the same value as one at that axis's end.
 4. The window runs from edge − setup to edge + hold, whatever their signs, and never ends before it starts.
 5. A table whose axes don't strictly increase, or whose window would end before it starts, is rejected with my pin named. A sound table is never rejected.
-6. Looking a pin up never changes my cell library. In a web page, that's up to my lookup (see above).
+6. Looking a pin up never changes my cell library. In a web page, that's up to my lookup.
 7. The package never stops my program from being proved and released.
+8. The worst window contains every window that my pin gives for slews and an edge in my ranges, and is no wider than that needs: one of them starts where it starts, and one ends where it ends.
+9. A check passes exactly when my data is stable through every one of those windows: it settles by each one's start, and doesn't change before its end.
 
 ## Other rules
+- The formula decides the signs. A negative setup puts the window after the edge and a negative hold puts it before, although SPEC.md's opening says "after" of a negative hold.
+- One bad corner rejects the whole pin, even at slews that a design never reaches.
+- Times are nanoseconds, to the femtosecond, so a caller has to round anything finer.
+- Tables have no size limit.
 - Only a pin's first problem is reported. The setup table is checked first, then the hold table, and then their sum.
 - Within a table, the data slew axis is checked first, then the clock slew axis, then the number of rows, and then each row from the top.
 - A window that would end before it starts is reported at a data slew and a clock slew from the two tables' axes. It's the smallest such data slew, and then the smallest clock slew.
 - Indexes and rows in messages count from 0.
 - A slew can be negative, on an axis or in a query, and is treated like any other number.
 - A `PinTiming` has its own copy of the tables, so it doesn't see later changes to the library.
+- A range includes both of its ends, which may be equal or negative.
+- The worst setup and the worst hold are found apart. Each comes with the slews, within the ranges, at which its exact value is largest before rounding. A tie goes to the smallest data slew, and then the smallest clock slew.
+- A slew's range is clamped if any of it is beyond that axis of either table. An axis's end isn't beyond it, and an axis with one point never counts.
+- A worst window's time may grow with the number of table entries that the ranges cover, but not with their width.
+- The setup slack is the worst window's start minus the settling time, and the hold slack is the next change minus its end. Only a negative slack is a violation.
+- Data that next changes before it settles isn't refused, and its slacks are worked out as usual.
+- A range whose low end is above its high end is refused. Only the first is reported, in the order data slew, clock slew, edge.
+- Otherwise a worst window or a check is refused only if an end of the worst window, or a slack, is beyond what a time can hold. Every refusal names the pin.
