@@ -1,5 +1,6 @@
 // A table of times by data slew and clock slew. The package exports Table, so these functions
 // aren't its methods, which would be exported with it.
+import big
 import ./axis { Position, Time }
 import ./bilinear { Corners }
 
@@ -94,6 +95,23 @@ pub fn Patch.value(self) -> Int {
   claim (result - 1) * @denominator() < @numerator() <= result * @denominator()
 
   @corners.interpolate(@row, @column)
+}
+
+// The numerator can need 192 bits. These two allocate, so try the rounded value first.
+pub fn Patch.big_numerator(self) -> big.Integer {
+  claim result.value() == @numerator()
+
+  Patch { corners, row, column } = self
+  top = big.Integer.from_i128(bilinear.weigh(corners.top_left, corners.top_right, column))
+  bottom = big.Integer.from_i128(bilinear.weigh(corners.bottom_left, corners.bottom_right, column))
+  top.mul(big.Integer.from_i128(row.span - row.offset))
+    .add(bottom.mul(big.Integer.from_i128(row.offset)))
+}
+
+pub fn Patch.big_denominator(self) -> big.Integer {
+  claim result.value() == @denominator()
+
+  big.Integer.from_i128(@row.span).mul(big.Integer.from_i128(@column.span))
 }
 
 pub fn patch_at(table: Table, slews: Slews) -> Patch {

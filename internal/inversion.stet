@@ -2,7 +2,6 @@
 
 part inversion_lemmas
 
-import big
 import ./axis { Position, Time }
 import ./bilinear
 import ./grid { Patch, Slews, Table }
@@ -123,21 +122,6 @@ fn adds_below_zero(a: Patch, b: Patch) -> Bool {
   rounded = i128(a.value()) + b.value()
   if rounded < 0 { return true }
   if rounded > 1 { return false }
-  numerator(a).mul(denominator(b)).add(numerator(b).mul(denominator(a))).sign() < 0
-}
-
-fn numerator(patch: Patch) -> big.Integer {
-  claim result.value() == patch.numerator()
-
-  Patch { corners, row, column } = patch
-  top = big.Integer.from_i128(bilinear.weigh(corners.top_left, corners.top_right, column))
-  bottom = big.Integer.from_i128(bilinear.weigh(corners.bottom_left, corners.bottom_right, column))
-  top.mul(big.Integer.from_i128(row.span - row.offset))
-    .add(bottom.mul(big.Integer.from_i128(row.offset)))
-}
-
-fn denominator(patch: Patch) -> big.Integer {
-  claim result.value() == patch.denominator()
-
-  big.Integer.from_i128(patch.row.span).mul(big.Integer.from_i128(patch.column.span))
+  a.big_numerator().mul(b.big_denominator()).add(b.big_numerator().mul(a.big_denominator())).sign()
+    < 0
 }
