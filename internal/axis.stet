@@ -5,6 +5,10 @@ must not panic
 // A time in nanoseconds, exact to the femtosecond.
 pub type Time = Decimal(6)
 
+// The times from `low` to `high`, both included. A caller can build one whose ends are reversed, so
+// that a query can refuse it with the pin named.
+pub data Range { low: Time, high: Time }
+
 // A number of femtoseconds between two Times, which can be too large for an Int.
 pub type Distance = i128 where 0 <= it <= 0xffff_ffff_ffff_ffff
 
