@@ -1,18 +1,21 @@
 // Computes the window around a clock edge in which a flip-flop's data must be stable.
 //
 // `load` gets a pin's setup and hold tables from the caller's lookup, and checks them once.
-// `PinTiming.window` then answers any number of queries.
+// A `PinTiming` then answers any number of queries: `window` for given slews and an edge, and
+// `worst_window` for ranges of them.
 
 pub module
 
 import ./internal/axis
 import ./internal/grid
 import ./internal/inversion
+import ./internal/peak
 
 must not panic
 
 // A time in nanoseconds, exact to the femtosecond.
 pub type Time = axis.Time
+pub type Range = axis.Range
 pub type Slews = grid.Slews
 pub type Table = grid.Table
 pub type Flaw = grid.Flaw
@@ -146,4 +149,78 @@ pub fn PinTiming.window(self, slews: Slews, edge: Time) -> Window fails OutOfRan
   start = edge.checked_sub(setup) else fail OutOfRange { pin: @pin, edge }
   end = edge.checked_add(hold) else fail OutOfRange { pin: @pin, edge }
   Window { start, end, setup, hold }
+}
+
+// What a worst window covers. `edge` is when the clock's edge may arrive.
+pub data Ranges { data_slew: Range, clock_slew: Range, edge: Range }
+
+pub table RangeName | label: Str {
+  data_slew         | "data slew"
+  clock_slew        | "clock slew"
+  edge              | "edge"
+}
+
+pub type Reason =
+  | reversed_range(RangeName)  // Its low end is above its high end.
+  | out_of_range               // An end of the worst window is beyond what a Time can hold.
+
+// A query over ranges that has no answer.
+pub data Refused { pin: Pin, reason: Reason }
+
+pub Refused is Shown {
+  fn text(self) -> Text {
+    match @reason {
+      :reversed_range(name) => "pin {@pin}'s {name.label} range has its low end above its high end"
+      :out_of_range => "pin {@pin}'s worst window is beyond the range of a Time"
+    }
+  }
+}
+
+// `setup` and `hold` are each the largest in the ranges, so they may come from different slews. A
+// slew is clamped if any of its range is beyond that axis of either table.
+pub data WorstWindow {
+  start: Time,
+  end: Time,
+  setup: Time,
+  hold: Time,
+  setup_slews: Slews,
+  hold_slews: Slews,
+  is_data_slew_clamped: Bool,
+  is_clock_slew_clamped: Bool,
+}
+
+// Returns the narrowest window that contains `window`'s answer for all slews and edges in the
+// ranges. Setup and hold are reported at the slews where their exact values are largest, and a tie
+// goes to the smallest data slew, and then the smallest clock slew.
+pub fn PinTiming.worst_window(self, ranges: Ranges) -> WorstWindow fails Refused {
+  if first_reversed(ranges) is some(name) {
+    fail Refused { pin: @pin, reason: :reversed_range(name) }
+  }
+
+  Ranges { data_slew, clock_slew, edge } = ranges
+  setup_slews = peak.find(@tables.setup, data_slew, clock_slew)
+  hold_slews = peak.find(@tables.hold, data_slew, clock_slew)
+  setup = grid.value_at(@tables.setup, setup_slews)
+  hold = grid.value_at(@tables.hold, hold_slews)
+  start = edge.low.checked_sub(setup) else fail Refused { pin: @pin, reason: :out_of_range }
+  end = edge.high.checked_add(hold) else fail Refused { pin: @pin, reason: :out_of_range }
+  WorstWindow {
+    start,
+    end,
+    setup,
+    hold,
+    setup_slews,
+    hold_slews,
+    is_data_slew_clamped: axis.clamps(@tables.setup.data_slews, data_slew)
+      or axis.clamps(@tables.hold.data_slews, data_slew),
+    is_clock_slew_clamped: axis.clamps(@tables.setup.clock_slews, clock_slew)
+      or axis.clamps(@tables.hold.clock_slews, clock_slew),
+  }
+}
+
+fn first_reversed(ranges: Ranges) -> RangeName? {
+  if ranges.data_slew.low > ranges.data_slew.high { return :data_slew }
+  if ranges.clock_slew.low > ranges.clock_slew.high { return :clock_slew }
+  if ranges.edge.low > ranges.edge.high { return :edge }
+  none
 }

@@ -73,3 +73,9 @@ pub fn locate(points: [Time], slew: Time) -> Position {
 }
 
 fn at_end(index: Size) -> Position { Position { low: index, high: index, offset: 0, span: 1 } }
+
+// True if any of the range is beyond an end of the axis. A table doesn't vary along an axis of one
+// point, so nothing is beyond that.
+pub fn clamps(points: [Time], range: Range) -> Bool {
+  points.size > 1 and (range.low < points[0] or range.high > points[points.size - 1])
+}

@@ -25,3 +25,10 @@ test "a point that repeats or falls is out of order" {
   expect first_out_of_order([0.1, 0.1]) == 1
   expect first_out_of_order([0.1, 0.3, 0.2, 0.1]) == 2
 }
+
+test "a range is clamped if any of it is beyond an end, and an end isn't beyond itself" {
+  expect not clamps(slews, Range { low: 0.01, high: 1.5 })
+  expect clamps(slews, Range { low: 0.009999, high: each(0.009999, 1.5) })
+  expect clamps(slews, Range { low: each(0.01, 1.500001), high: 1.500001 })
+  expect not clamps([0.5], Range { low: 0, high: 1 })
+}

@@ -1,0 +1,140 @@
+// The queries over ranges, as an importer sees them.
+import setuphold {
+  Pin, PinTables, PinTiming, Range, RangeName, Ranges, Reason, Refused, Slews, Table, Time,
+  WorstWindow,
+}
+
+const pin = Pin { cell: "DFF_X1", name: "D" }
+const earliest = Time.units(Int.min_value())
+const latest = Time.units(Int.max_value())
+
+const dff = PinTables {
+  setup: Table {
+    data_slews: [0.1, 0.3, 0.5],
+    clock_slews: [0.2, 0.6, 1.0],
+    values: [[0.10, 0.08, 0.06], [0.14, 0.20, 0.10], [0.16, 0.12, 0.08]],
+  },
+  hold: Table {
+    data_slews: [0.1, 0.5],
+    clock_slews: [0.2, 0.4, 0.8],
+    values: [[0.02, 0.06, 0.03], [-0.02, 0.01, 0.00]],
+  },
+}
+
+const usual = ranges_of((0.2, 0.4), (0.3, 0.8), (9.98, 10.02))
+const out_of_range = Refused { pin, reason: Reason.out_of_range }
+
+fn ranges_of(data: (Time, Time), clock: (Time, Time), edge: (Time, Time)) -> Ranges {
+  Ranges {
+    data_slew: Range { low: data.0, high: data.1 },
+    clock_slew: Range { low: clock.0, high: clock.1 },
+    edge: Range { low: edge.0, high: edge.1 },
+  }
+}
+
+fn with_edge(low: Time, high: Time) -> Ranges { Ranges { ..usual, edge: Range { low, high } } }
+fn reversed(name: RangeName) -> Refused { Refused { pin, reason: :reversed_range(name) } }
+
+fn scalar(value: Time) -> Table {
+  Table { data_slews: [0], clock_slews: [0], values: [[value]] }
+}
+
+fn timing_of(tables: PinTables) -> PinTiming { setuphold.load(pin, _ => tables) }
+
+fn constant_timing(setup: Time, hold: Time) -> PinTiming {
+  timing_of(PinTables { setup: scalar(setup), hold: scalar(hold) })
+}
+
+fn refusal_of(timing: PinTiming, ranges: Ranges) -> Refused? {
+  _ = timing.worst_window(ranges) catch Refused(refused) { return refused }
+  none
+}
+
+test "setup and hold can each peak inside the ranges, at different slews" {
+  expect timing_of(dff).worst_window(usual) == WorstWindow {
+    start: 9.78,
+    end: 10.0675,
+    setup: 0.2,
+    hold: 0.0475,
+    setup_slews: Slews { data: 0.3, clock: 0.6 },
+    hold_slews: Slews { data: 0.2, clock: 0.4 },
+    is_data_slew_clamped: false,
+    is_clock_slew_clamped: false,
+  }
+}
+
+test "a range that's beyond only the hold table's axis is clamped" {
+  expect timing_of(dff).worst_window(ranges_of((0.35, 0.45), (0.3, 0.9), (10, 10))) == WorstWindow {
+    start: 9.82,
+    end: 10.02875,
+    setup: 0.18,
+    hold: 0.02875,
+    setup_slews: Slews { data: 0.35, clock: 0.6 },
+    hold_slews: Slews { data: 0.35, clock: 0.4 },
+    is_data_slew_clamped: false,
+    is_clock_slew_clamped: true,
+  }
+}
+
+test "ranges that are wholly beyond the axes are reported at their low ends" {
+  expect timing_of(dff).worst_window(ranges_of((0.6, 0.9), (0, 0.1), (10, 10))) == WorstWindow {
+    start: 9.84,
+    end: 9.98,
+    setup: 0.16,
+    hold: -0.02,
+    setup_slews: Slews { data: 0.6, clock: 0 },
+    hold_slews: Slews { data: 0.6, clock: 0 },
+    is_data_slew_clamped: true,
+    is_clock_slew_clamped: true,
+  }
+}
+
+test "the slews are chosen before rounding, and an axis of one point is never clamped" {
+  setup = Table { data_slews: [0, 3], clock_slews: [1], values: [[0], [0.000001]] }
+  timing = timing_of(PinTables { setup, hold: scalar(0.08) })
+  expect timing.worst_window(ranges_of((1, 2), (4, 5), (10, 10))) == WorstWindow {
+    start: 9.999999,
+    end: 10.08,
+    setup: 0.000001,
+    hold: 0.08,
+    setup_slews: Slews { data: 2, clock: 4 },
+    hold_slews: Slews { data: 1, clock: 4 },
+    is_data_slew_clamped: false,
+    is_clock_slew_clamped: false,
+  }
+}
+
+test "only the first reversed range is reported, in the order data slew, clock slew, edge" {
+  timing = timing_of(dff)
+  expect refusal_of(timing, ranges_of((0.4, 0.2), (0.8, 0.3), (11, 10))) == reversed(:data_slew)
+  expect refusal_of(timing, ranges_of((0.2, 0.4), (0.8, 0.3), (11, 10))) == reversed(:clock_slew)
+  expect refusal_of(timing, with_edge(10.000001, 10)) == reversed(:edge)
+}
+
+test "a reversed range is reported even if the window wouldn't fit" {
+  expect refusal_of(timing_of(dff), with_edge(latest, latest - 0.000001)) == reversed(:edge)
+}
+
+test "a worst window is refused only if a Time can't hold one of its ends" {
+  timing = timing_of(dff)
+  window = timing.worst_window(with_edge(earliest + 0.2, latest - 0.0475))
+  expect window.start == earliest and window.end == latest
+
+  expect refusal_of(timing, with_edge(0, each(latest, latest - 0.047499))) == out_of_range
+  expect refusal_of(timing, with_edge(earliest + 0.199999, 0)) == out_of_range
+}
+
+test "a negative setup or hold can push the worst window out of range on the other side" {
+  expect refusal_of(constant_timing(setup: -1, hold: 1), with_edge(latest, latest)) == out_of_range
+  expect refusal_of(constant_timing(setup: 1, hold: -1), with_edge(earliest, earliest))
+    == out_of_range
+}
+
+test "a refusal's message names the pin" {
+  expect "{reversed(:data_slew)}"
+    == "pin DFF_X1/D's data slew range has its low end above its high end"
+  expect "{reversed(:clock_slew)}"
+    == "pin DFF_X1/D's clock slew range has its low end above its high end"
+  expect "{reversed(:edge)}" == "pin DFF_X1/D's edge range has its low end above its high end"
+  expect "{out_of_range}" == "pin DFF_X1/D's worst window is beyond the range of a Time"
+}
