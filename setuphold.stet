@@ -2,7 +2,7 @@
 //
 // `load` gets a pin's setup and hold tables from the caller's lookup, and checks them once.
 // A `PinTiming` then answers any number of queries: `window` for given slews and an edge, and
-// `worst_window` for ranges of them.
+// `worst_window` and `check` for ranges of them.
 
 pub module
 
@@ -162,7 +162,7 @@ pub table RangeName | label: Str {
 
 pub type Reason =
   | reversed_range(RangeName)  // Its low end is above its high end.
-  | out_of_range               // An end of the worst window is beyond what a Time can hold.
+  | out_of_range  // An end of the worst window, or a slack, is beyond what a Time can hold.
 
 // A query over ranges that has no answer.
 pub data Refused { pin: Pin, reason: Reason }
@@ -171,7 +171,7 @@ pub Refused is Shown {
   fn text(self) -> Text {
     match @reason {
       :reversed_range(name) => "pin {@pin}'s {name.label} range has its low end above its high end"
-      :out_of_range => "pin {@pin}'s worst window is beyond the range of a Time"
+      :out_of_range => "pin {@pin}'s worst window or slack is beyond the range of a Time"
     }
   }
 }
@@ -202,8 +202,8 @@ pub fn PinTiming.worst_window(self, ranges: Ranges) -> WorstWindow fails Refused
   hold_slews = peak.find(@tables.hold, data_slew, clock_slew)
   setup = grid.value_at(@tables.setup, setup_slews)
   hold = grid.value_at(@tables.hold, hold_slews)
-  start = edge.low.checked_sub(setup) else fail Refused { pin: @pin, reason: :out_of_range }
-  end = edge.high.checked_add(hold) else fail Refused { pin: @pin, reason: :out_of_range }
+  start = edge.low.checked_sub(setup) else fail @out_of_range()
+  end = edge.high.checked_add(hold) else fail @out_of_range()
   WorstWindow {
     start,
     end,
@@ -224,3 +224,28 @@ fn first_reversed(ranges: Ranges) -> RangeName? {
   if ranges.edge.low > ranges.edge.high { return :edge }
   none
 }
+
+// Which of setup and hold has a negative slack. A slack of zero passes.
+pub type Violated = neither | setup | hold | both
+
+// A slack is how much time the data has to spare, on that side of the window.
+pub data Check { window: WorstWindow, setup_slack: Time, hold_slack: Time, violated: Violated }
+
+// Checks data against the worst window. `settles` is the latest time at which the data settles, and
+// `next_change` is the earliest at which it changes again, which may come first.
+pub fn PinTiming.check(self, ranges: Ranges, settles: Time, next_change: Time) -> Check
+    fails Refused {
+  window = @worst_window(ranges)
+  setup_slack = window.start.checked_sub(settles) else fail @out_of_range()
+  hold_slack = next_change.checked_sub(window.end) else fail @out_of_range()
+  Check { window, setup_slack, hold_slack, violated: violated(setup_slack < 0, hold_slack < 0) }
+}
+
+table violated(misses_setup: Bool, misses_hold: Bool) -> Violated {
+  false | false => :neither
+  true  | false => :setup
+  false | true  => :hold
+  true  | true  => :both
+}
+
+fn PinTiming.out_of_range(self) -> Refused { Refused { pin: @pin, reason: :out_of_range } }

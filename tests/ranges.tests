@@ -1,7 +1,7 @@
 // The queries over ranges, as an importer sees them.
 import setuphold {
-  Pin, PinTables, PinTiming, Range, RangeName, Ranges, Reason, Refused, Slews, Table, Time,
-  WorstWindow,
+  Check, Pin, PinTables, PinTiming, Range, RangeName, Ranges, Reason, Refused, Slews, Table, Time,
+  Violated, WorstWindow,
 }
 
 const pin = Pin { cell: "DFF_X1", name: "D" }
@@ -45,9 +45,31 @@ fn constant_timing(setup: Time, hold: Time) -> PinTiming {
   timing_of(PinTables { setup: scalar(setup), hold: scalar(hold) })
 }
 
+// Returns the worst window's refusal, and expects a check to get the same one.
 fn refusal_of(timing: PinTiming, ranges: Ranges) -> Refused? {
-  _ = timing.worst_window(ranges) catch Refused(refused) { return refused }
+  _ = timing.worst_window(ranges) catch Refused(refused) {
+    expect check_refusal_of(timing, ranges, settles: 9, next_change: 11) == refused
+    return refused
+  }
+
   none
+}
+
+fn check_refusal_of(
+  timing: PinTiming,
+  ranges: Ranges,
+  settles: Time,
+  next_change: Time,
+) -> Refused? {
+  _ = timing.check(ranges, settles, next_change) catch Refused(refused) { return refused }
+  none
+}
+
+fn usual_check(settles: Time, next_change: Time) -> (Time, Time, Violated) {
+  timing = timing_of(dff)
+  Check { window, setup_slack, hold_slack, violated } = timing.check(usual, settles, next_change)
+  expect window == timing.worst_window(usual)
+  (setup_slack, hold_slack, violated)
 }
 
 test "setup and hold can each peak inside the ranges, at different slews" {
@@ -136,5 +158,41 @@ test "a refusal's message names the pin" {
   expect "{reversed(:clock_slew)}"
     == "pin DFF_X1/D's clock slew range has its low end above its high end"
   expect "{reversed(:edge)}" == "pin DFF_X1/D's edge range has its low end above its high end"
-  expect "{out_of_range}" == "pin DFF_X1/D's worst window is beyond the range of a Time"
+  expect "{out_of_range}" == "pin DFF_X1/D's worst window or slack is beyond the range of a Time"
+}
+
+test "a slack of zero passes, and a femtosecond less doesn't" {
+  expect usual_check(9.78, 10.0675) == (0, 0, :neither)
+  expect usual_check(9.780001, 10.0675) == (-0.000001, 0, :setup)
+  expect usual_check(9.78, 10.067499) == (0, -0.000001, :hold)
+}
+
+test "setup and hold are each violated on their own" {
+  expect usual_check(9.8, 10.1) == (-0.02, 0.0325, :setup)
+  expect usual_check(9.7, 10.06) == (0.08, -0.0075, :hold)
+}
+
+test "data that next changes before it settles is checked as usual" {
+  expect usual_check(10.1, 9.7) == (-0.32, -0.3675, :both)
+}
+
+test "with a negative setup, data can settle after the edge and pass" {
+  check = constant_timing(setup: -0.05, hold: 0.08)
+    .check(ranges_of((1, 2), (1, 2), (10, 10.01)), settles: 10.03, next_change: 10.09)
+  expect check.window.start == 10.05 and check.window.end == 10.09
+  expect check.setup_slack == 0.02 and check.hold_slack == 0 and check.violated == :neither
+}
+
+test "a check is refused if a Time can't hold a slack" {
+  timing = timing_of(dff)
+  expect check_refusal_of(timing, usual, settles: earliest, next_change: 11) == out_of_range
+  expect check_refusal_of(timing, usual, settles: 9, next_change: earliest) == out_of_range
+
+  // Around a negative edge, each slack overflows the other way.
+  expect check_refusal_of(timing, with_edge(-10, -10), latest, 0) == out_of_range
+  expect check_refusal_of(timing, with_edge(-10, -10), 0, latest) == out_of_range
+}
+
+test "a slack can be the largest or the smallest Time" {
+  expect usual_check(9.78 - latest, earliest + 10.0675) == (latest, earliest, :hold)
 }
