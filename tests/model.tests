@@ -1,9 +1,10 @@
-// Compares the package with a slow model that's written from SPEC.md, and shares no code with it.
+// Compares the package with a slow model that's written from SPEC.md and NOTES.md, and shares no
+// code with it.
 //
 // The tables are a few femtoseconds across, so that every possible query can be tried and rounding
 // matters in most of them.
 import random
-import setuphold { Pin, PinTables, Rejected, Slews, Table, Time }
+import setuphold { Pin, PinTables, PinTiming, Range, Ranges, Rejected, Slews, Table, Time, Window }
 
 const pin = Pin { cell: "DFF_X1", name: "D" }
 
@@ -75,6 +76,14 @@ fn random_table(edit rng: random.Rng, least: Int) -> Table {
   Table { data_slews, clock_slews, values }
 }
 
+fn random_tables(edit rng: random.Rng) -> PinTables {
+  bias = rng.below(21) - 10
+  PinTables {
+    setup: random_table(edit rng, least: bias),
+    hold: random_table(edit rng, least: -bias - 2),
+  }
+}
+
 // Returns true if the tables were accepted.
 fn check_against_model(tables: PinTables, edge: Time) -> Bool {
   timing = setuphold.load(pin, _ => tables) catch Rejected(rejected) {
@@ -100,15 +109,100 @@ test "tables are rejected, and windows computed, as the model says" {
   rounds = 2000
   var rng = random.new(1), accepted = 0
   for _ in 0..rounds {
-    bias = rng.below(21) - 10
-    tables = PinTables {
-      setup: random_table(edit rng, least: bias),
-      hold: random_table(edit rng, least: -bias - 2),
-    }
-
+    tables = random_tables(edit rng)
     if check_against_model(tables, edge: Time.units(rng.below(41) - 20)) { accepted += 1 }
   }
 
   // Both outcomes have to be common, or the test would show little.
   expect rounds / 4 < accepted < rounds * 3 / 4
+}
+
+fn times_in(range: Range) -> List<Time> {
+  List.filled_by((range.high - range.low).units + 1, i => range.low + Time.units(i))
+}
+
+// They're in order of data slew, and then clock slew.
+fn slews_in(ranges: Ranges) -> List<Slews> {
+  times_in(ranges.data_slew)
+    .flat_map(data => times_in(ranges.clock_slew).map(clock => Slews { data, clock }))
+}
+
+fn Fraction.is_above(self, other: Fraction) -> Bool {
+  @numerator * other.denominator > other.numerator * @denominator
+}
+
+fn first_largest(table: Table, queries: [Slews]) -> Slews {
+  var best = queries[0]
+  for slews in queries {
+    if exact_value(table, slews).is_above(exact_value(table, best)) { best = slews }
+  }
+
+  best
+}
+
+fn is_clamped(range: Range, axes: [List<Time>]) -> Bool {
+  times_in(range).any(slew => axes.any(points => is_beyond(points, slew)))
+}
+
+fn is_beyond(points: [Time], slew: Time) -> Bool {
+  points.size > 1 and (points.all(point => point < slew) or points.all(point => point > slew))
+}
+
+// Each end is one of `count` femtoseconds from `least` up.
+fn random_range(edit rng: random.Rng, least: Int, count: Int) -> Range {
+  a = Time.units(least + rng.below(count))
+  b = Time.units(least + rng.below(count))
+  Range { low: min(a, b), high: max(a, b) }
+}
+
+fn every_window(timing: PinTiming, ranges: Ranges) -> List<Window> {
+  slews_in(ranges).flat_map(slews => times_in(ranges.edge).map(edge => timing.window(slews, edge)))
+}
+
+fn check_ranges_against_model(timing: PinTiming, ranges: Ranges) {
+  PinTables { setup, hold } = timing.tables
+  windows = every_window(timing, ranges)
+  worst = timing.worst_window(ranges)
+  expect worst.start == windows.map(window => window.start).min()
+  expect worst.end == windows.map(window => window.end).max()
+  expect worst.setup == windows.map(window => window.setup).max()
+  expect worst.hold == windows.map(window => window.hold).max()
+  expect worst.setup_slews == first_largest(setup, slews_in(ranges))
+  expect worst.hold_slews == first_largest(hold, slews_in(ranges))
+  expect worst.is_data_slew_clamped
+    == is_clamped(ranges.data_slew, [setup.data_slews, hold.data_slews])
+  expect worst.is_clock_slew_clamped
+    == is_clamped(ranges.clock_slew, [setup.clock_slews, hold.clock_slews])
+
+  for early in -1..=1 {
+    for late in -1..=1 {
+      (settles, next_change) = (worst.start - Time.units(early), worst.end + Time.units(late))
+      check = timing.check(ranges, settles, next_change)
+      expect check.window == worst
+      expect check.setup_slack.units == early and check.hold_slack.units == late
+      expect (check.violated is :setup | :both) == windows.any(window => settles > window.start)
+      expect (check.violated is :hold | :both) == windows.any(window => next_change < window.end)
+    }
+  }
+}
+
+test "worst windows and checks agree with trying every slew and edge in the ranges" {
+  rounds = 2000
+  var rng = random.new(2), accepted = 0
+  for _ in 0..rounds {
+    tables = random_tables(edit rng)
+    timing = setuphold.load(pin, _ => tables) catch Rejected(_) { continue }
+    accepted += 1
+    for _ in 0..3 {
+      ranges = Ranges {
+        data_slew: random_range(edit rng, least: -2, count: extent + 4),
+        clock_slew: random_range(edit rng, least: -2, count: extent + 4),
+        edge: random_range(edit rng, least: -2, count: 5),
+      }
+
+      check_ranges_against_model(timing, ranges)
+    }
+  }
+
+  expect accepted > rounds / 4
 }
