@@ -2,10 +2,10 @@
 
 part inversion_lemmas
 
-import ./axis { Position, Time }
-import ./bilinear
+import ./axis { Time }
 import ./grid { Patch, Slews, Table }
-import ./polyline { Axis, Polyline }
+import ./polyline
+import ./section
 
 must not panic
 

@@ -94,69 +94,6 @@ proof fn earlier_corners_were_tried(
   }
 }
 
-spec fn entry(table: Table, row: Int, column: Int) -> Int {
-  if 0 <= row < table.values.size and 0 <= column < table.values[row].size {
-    table.values[row][column].units
-  } else {
-    0
-  }
-}
-
-// The table's values by clock slew at one data slew, multiplied by `scale` and the row's span.
-spec fn row_at(table: Table, row: Position, scale: Int) -> Polyline {
-  heights = range_list(0, table.clock_slews.size)
-    .map(j => bilinear.weighted(entry(table, row.low, j), entry(table, row.high, j), row) * scale)
-  Polyline { axis: Axis { points: table.clock_slews }, heights }
-}
-
-// The same by data slew, at one clock slew.
-spec fn column_at(table: Table, column: Position, scale: Int) -> Polyline {
-  heights = range_list(0, table.data_slews.size).map(
-    i => bilinear.weighted(entry(table, i, column.low), entry(table, i, column.high), column)
-      * scale
-  )
-  Polyline { axis: Axis { points: table.data_slews }, heights }
-}
-
-proof fn row_matches(table: Table, slews: Slews, scale: Int) {
-  require grid.is_well_formed(table)
-
-  spec patch = grid.patch_at(table, slews)
-  spec line = row_at(table, axis.locate(table.data_slews, slews.data), scale)
-
-  claim line.is_valid()
-  claim line.numerator(slews.clock) == patch.numerator() * scale
-  claim line.denominator(slews.clock) == patch.column.span
-
-  Patch { corners, row, column } = patch
-  left = bilinear.weighted(corners.top_left, corners.bottom_left, row)
-  right = bilinear.weighted(corners.top_right, corners.bottom_right, row)
-  prove line.heights[column.low] == left * scale and line.heights[column.high] == right * scale
-  prove bilinear.weighted(left, right, column) == patch.numerator()
-  weighted_scales(left, right, column, scale)
-}
-
-proof fn column_matches(table: Table, slews: Slews, scale: Int) {
-  require grid.is_well_formed(table)
-
-  spec patch = grid.patch_at(table, slews)
-  spec line = column_at(table, axis.locate(table.clock_slews, slews.clock), scale)
-
-  claim line.is_valid()
-  claim line.numerator(slews.data) == patch.numerator() * scale
-  claim line.denominator(slews.data) == patch.row.span
-
-  Patch { corners, row, column } = patch
-  top = bilinear.weighted(corners.top_left, corners.top_right, column)
-  bottom = bilinear.weighted(corners.bottom_left, corners.bottom_right, column)
-  prove line.heights[row.low] == top * scale and line.heights[row.high] == bottom * scale
-  weighted_scales(top, bottom, row, scale)
-}
-
-proof fn weighted_scales(low: Int, high: Int, at: Position, scale: Int) {
-  claim bilinear.weighted(low * scale, high * scale, at) == bilinear.weighted(low, high, at) * scale
-}
-
 proof fn holds_along_row(setup: Table, hold: Table, slews: Slews) {
   require grid.is_well_formed(setup), grid.is_well_formed(hold)
   require every clock in setup.clock_slews {
@@ -171,14 +108,14 @@ proof fn holds_along_row(setup: Table, hold: Table, slews: Slews) {
 
   a = axis.locate(setup.data_slews, slews.data)
   b = axis.locate(hold.data_slews, slews.data)
-  f = row_at(setup, a, b.span)
-  g = row_at(hold, b, a.span)
+  f = section.row_at(setup, a, b.span)
+  g = section.row_at(hold, b, a.span)
   prove every clock: Time {
     (polyline.scaled_sum(f, g, clock) < 0)
       == is_inverted(setup, hold, Slews { data: slews.data, clock })
   } by {
-    row_matches(setup, Slews { data: slews.data, clock }, b.span)
-    row_matches(hold, Slews { data: slews.data, clock }, a.span)
+    section.row_matches(setup, Slews { data: slews.data, clock }, b.span)
+    section.row_matches(hold, Slews { data: slews.data, clock }, a.span)
   }
 
   polyline.sum_is_never_negative(f, g, slews.clock)
@@ -198,14 +135,14 @@ proof fn holds_along_column(setup: Table, hold: Table, slews: Slews) {
 
   a = axis.locate(setup.clock_slews, slews.clock)
   b = axis.locate(hold.clock_slews, slews.clock)
-  f = column_at(setup, a, b.span)
-  g = column_at(hold, b, a.span)
+  f = section.column_at(setup, a, b.span)
+  g = section.column_at(hold, b, a.span)
   prove every data: Time {
     (polyline.scaled_sum(f, g, data) < 0)
       == is_inverted(setup, hold, Slews { data, clock: slews.clock })
   } by {
-    column_matches(setup, Slews { data, clock: slews.clock }, b.span)
-    column_matches(hold, Slews { data, clock: slews.clock }, a.span)
+    section.column_matches(setup, Slews { data, clock: slews.clock }, b.span)
+    section.column_matches(hold, Slews { data, clock: slews.clock }, a.span)
   }
 
   polyline.sum_is_never_negative(f, g, slews.data)
