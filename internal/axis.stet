@@ -9,6 +9,8 @@ pub type Time = Decimal(6)
 // that a query can refuse it with the pin named.
 pub data Range { low: Time, high: Time }
 
+pub spec fn is_in(time: Time, range: Range) -> Bool { range.low <= time <= range.high }
+
 // A number of femtoseconds between two Times, which can be too large for an Int.
 pub type Distance = i128 where 0 <= it <= 0xffff_ffff_ffff_ffff
 

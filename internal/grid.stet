@@ -9,6 +9,10 @@ must not panic
 // The transition times of the data and clock signals.
 pub data Slews { data: Time, clock: Time }
 
+pub spec fn comes_before(a: Slews, b: Slews) -> Bool {
+  a.data < b.data or (a.data == b.data and a.clock < b.clock)
+}
+
 // `values` has a row for each data slew, and each row has an entry for each clock slew.
 pub data Table { data_slews: List<Time>, clock_slews: List<Time>, values: List<List<Time>> }
 

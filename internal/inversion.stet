@@ -3,7 +3,7 @@
 part inversion_lemmas
 
 import ./axis { Time }
-import ./grid { Patch, Slews, Table }
+import ./grid { Patch, Slews, Table, comes_before }
 import ./polyline
 import ./section
 
@@ -40,10 +40,6 @@ spec fn is_sound_before(setup: Table, hold: Table, slews: Slews) -> Bool {
       not is_inverted(setup, hold, other)
     }
   }
-}
-
-spec fn comes_before(a: Slews, b: Slews) -> Bool {
-  a.data < b.data or (a.data == b.data and a.clock < b.clock)
 }
 
 // True if each slew is a point on that axis of either table.

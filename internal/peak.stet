@@ -1,9 +1,41 @@
 // Finds the slews, within two ranges, at which a table's exact value is largest.
 
-import ./axis { Range, Time }
-import ./grid { Patch, Slews, Table }
+part peak_lemmas
+
+import ./axis { Range, Time, is_in }
+import ./grid { Patch, Slews, Table, comes_before }
+import ./polyline
+import ./section
 
 must not panic
+
+// True if these slews are in the ranges, and no others there beat them.
+pub spec fn is_peak(table: Table, data_range: Range, clock_range: Range, slews: Slews) -> Bool {
+  require grid.is_well_formed(table)
+
+  is_in(slews.data, data_range) and is_in(slews.clock, clock_range) and every other: Slews {
+    if is_in(other.data, data_range) and is_in(other.clock, clock_range) {
+      not beats(table, other, slews)
+    }
+  }
+}
+
+// True if the exact value is larger at `a` than at `b`, or it's the same and `a` comes first.
+spec fn beats(table: Table, a: Slews, b: Slews) -> Bool {
+  require grid.is_well_formed(table)
+
+  lead = scaled_difference(grid.patch_at(table, a), grid.patch_at(table, b))
+  lead > 0 or (lead == 0 and comes_before(a, b))
+}
+
+// The exact `a - b`, multiplied by both denominators.
+spec fn scaled_difference(a: Patch, b: Patch) -> Int {
+  a.numerator() * b.denominator() - b.numerator() * a.denominator()
+}
+
+spec fn is_cut(slew: Time, points: [Time], range: Range) -> Bool {
+  is_in(slew, range) and (slew == range.low or slew == range.high or points.has(slew))
+}
 
 // The table's axes cut the ranges into rectangles. In each, the value is bilinear, and so is
 // largest at a corner. That makes the corners the only slews to try.
@@ -11,22 +43,49 @@ pub fn find(table: Table, data_range: Range, clock_range: Range) -> Slews {
   proved require grid.is_well_formed(table)
   proved require data_range.low <= data_range.high, clock_range.low <= clock_range.high
 
+  claim is_peak(table, data_range, clock_range, result)
+
   data_slews = cuts(table.data_slews, data_range)
   clock_slews = cuts(table.clock_slews, clock_range)
   var best = Slews { data: data_range.low, clock: clock_range.low }
   var best_patch = grid.patch_at(table, best)
-  for data in data_slews {
-    for clock in clock_slews {
+  for row, data in data_slews {
+    invariant best_patch == grid.patch_at(table, best)
+    invariant is_in(best.data, data_range) and is_in(best.clock, clock_range)
+    invariant (row == 0 and best == Slews { data: data_range.low, clock: clock_range.low })
+      or (row > 0 and best.data <= data_slews[row - 1])
+
+    // No corner in an earlier row beats the best.
+    invariant every x in data_slews[..row] {
+      every y in clock_slews { not beats(table, Slews { data: x, clock: y }, best) }
+    }
+
+    for column, clock in clock_slews {
+      invariant best_patch == grid.patch_at(table, best)
+      invariant is_in(best.data, data_range) and is_in(best.clock, clock_range)
+      invariant best.data < data
+        or (best.data == data and best.clock <= clock_slews[max(column - 1, 0)])
+      invariant every x in data_slews[..row] {
+        every y in clock_slews { not beats(table, Slews { data: x, clock: y }, best) }
+      }
+
+      // Nor does an earlier one in this row.
+      invariant every y in clock_slews[..column] {
+        not beats(table, Slews { data, clock: y }, best)
+      }
+
       // The corners come in order, so a tie stays with the smaller slews.
       slews = Slews { data, clock }
       patch = grid.patch_at(table, slews)
       if exceeds(patch, best_patch) {
+        proof winner_takes_over(table, slews, best)
         best = slews
         best_patch = patch
       }
     }
   }
 
+  proof corners_are_enough(table, data_range, clock_range, data_slews, clock_slews, best)
   best
 }
 
@@ -35,6 +94,13 @@ pub fn find(table: Table, data_range: Range, clock_range: Range) -> Slews {
 fn cuts(points: [Time], range: Range) -> List<Time> {
   proved require axis.is_axis(points), range.low <= range.high
 
+  claim axis.is_axis(result) and result[0] == range.low
+  claim every slew in result { is_in(slew, range) }
+  claim every slew: Time {
+    if is_cut(slew, points, range) { result.has(slew) }
+  }
+
+  proof polyline.points_increase(points)
   if range.low == range.high { return [range.low] }
 
   first = points.partition_point(point => point <= range.low)
@@ -44,6 +110,10 @@ fn cuts(points: [Time], range: Range) -> List<Time> {
 
 // This has to be exact, since two values that round to the same femtosecond needn't be a tie.
 fn exceeds(a: Patch, b: Patch) -> Bool {
+  claim result == (scaled_difference(a, b) > 0)
+
+  proof rounding_keeps_order(a, b)
+  proof rounding_keeps_order(b, a)
   (a_up, b_up) = (a.value(), b.value())
   if a_up != b_up { return a_up > b_up }
   a.big_numerator().mul(b.big_denominator()).compare(b.big_numerator().mul(a.big_denominator())) > 0

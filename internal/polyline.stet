@@ -1,6 +1,7 @@
-// A proof that if the sum of two clamped, piecewise linear functions isn't negative at any point
-// of either one's axis, then it isn't negative anywhere.
-import ./axis { Time, is_axis, locate }
+// Proofs about clamped, piecewise linear functions. If the sum of two isn't negative at any point
+// of either one's axis, then it isn't negative anywhere. Within a range, one is highest at an end
+// of the range or at a point of its axis.
+import ./axis { Range, Time, is_axis, is_in, locate }
 import ./bilinear { weighted }
 
 // This isn't a spec type, so its points are known to be Times that `locate` can take.
@@ -100,6 +101,34 @@ pub proof fn sum_is_never_negative(f: Polyline, g: Polyline, x: Slew) {
   prove scaled_sum(f, g, x) + slope * step >= 0
 }
 
+// The higher end of x's straight piece, or its left end if it's level, cut short at the range.
+pub spec fn Polyline.uphill(self, range: Range, x: Slew) -> Slew {
+  require @is_valid()
+
+  at = locate(@axis.points, x)
+  if @rise(x) > 0 {
+    min(@axis.points[at.high], range.high)
+  } else if x <= @axis.points[0] {
+    range.low
+  } else {
+    max(@axis.points[at.low], range.low)
+  }
+}
+
+pub proof fn uphill_is_no_lower(f: Polyline, range: Range, x: Slew) {
+  require f.is_valid(), is_in(x, range)
+
+  spec z = f.uphill(range, x)
+  spec gain = f.numerator(z) * f.denominator(x) - f.numerator(x) * f.denominator(z)
+
+  claim is_in(z, range) and (z == range.low or z == range.high or f.axis.points.has(z))
+  claim gain > 0 or (gain == 0 and z <= x)
+
+  prove f.is_same_piece(x, z)
+  piece_is_straight(f, x, z)
+  prove gain == f.rise(x) * (z.units - x.units) * f.denominator(z)
+}
+
 proof fn piece_is_straight(f: Polyline, x: Slew, z: Slew) {
   require f.is_valid(), f.is_same_piece(x, z)
 
@@ -109,7 +138,7 @@ proof fn piece_is_straight(f: Polyline, x: Slew, z: Slew) {
   points_increase(f.axis.points)
 }
 
-proof fn points_increase(points: [Time]) {
+pub proof fn points_increase(points: [Time]) {
   require is_axis(points)
 
   claim every j in 0..points.size {

@@ -1,0 +1,181 @@
+// Why it's enough to try the corners, and why a peak's rounded value is the largest too.
+
+part of peak
+
+pub proof fn rounded_peak_is_largest(
+  table: Table,
+  data_range: Range,
+  clock_range: Range,
+  best: Slews,
+  other: Slews,
+) {
+  require grid.is_well_formed(table), is_peak(table, data_range, clock_range, best)
+  require is_in(other.data, data_range), is_in(other.clock, clock_range)
+
+  claim grid.value_at(table, other) <= grid.value_at(table, best)
+
+  prove not beats(table, other, best)
+
+  rounding_keeps_order(grid.patch_at(table, other), grid.patch_at(table, best))
+}
+
+proof fn rounding_keeps_order(a: Patch, b: Patch) {
+  claim if a.value() > b.value() { scaled_difference(a, b) > 0 }
+
+  ceilings_keep_order(
+    a.numerator(),
+    a.denominator(),
+    a.value(),
+    b.numerator(),
+    b.denominator(),
+    b.value(),
+  )
+}
+
+// `a_up` and `b_up` are the fractions `a / a_unit` and `b / b_unit`, rounded up.
+proof fn ceilings_keep_order(a: Int, a_unit: Int, a_up: Int, b: Int, b_unit: Int, b_up: Int) {
+  require a_unit >= 1, (a_up - 1) * a_unit < a
+  require b_unit >= 1, b <= b_up * b_unit
+
+  claim if a_up > b_up { a * b_unit - b * a_unit > 0 }
+}
+
+// What didn't beat the old best doesn't beat the new one.
+proof fn winner_takes_over(table: Table, winner: Slews, loser: Slews) {
+  require grid.is_well_formed(table), not beats(table, loser, winner)
+
+  claim every other: Slews {
+    if not beats(table, other, loser) { not beats(table, other, winner) }
+  } by {
+    if not beats(table, other, loser) { not_beating_is_transitive(table, other, loser, winner) }
+  }
+}
+
+proof fn not_beating_is_transitive(table: Table, a: Slews, b: Slews, c: Slews) {
+  require grid.is_well_formed(table), not beats(table, a, b), not beats(table, b, c)
+
+  claim not beats(table, a, c)
+
+  (p, q, r) = (grid.patch_at(table, a), grid.patch_at(table, b), grid.patch_at(table, c))
+  fractions_are_ordered(
+    p.numerator(),
+    p.denominator(),
+    q.numerator(),
+    q.denominator(),
+    r.numerator(),
+    r.denominator(),
+  )
+}
+
+proof fn fractions_are_ordered(a: Int, a_unit: Int, b: Int, b_unit: Int, c: Int, c_unit: Int) {
+  require a_unit >= 1, b_unit >= 1, c_unit >= 1
+  require a * b_unit - b * a_unit <= 0, b * c_unit - c * b_unit <= 0
+
+  claim a * c_unit - c * a_unit <= 0
+  claim if a * c_unit - c * a_unit == 0 {
+    a * b_unit - b * a_unit == 0 and b * c_unit - c * b_unit == 0
+  }
+
+  prove (a * c_unit - c * a_unit) * b_unit
+    == (a * b_unit - b * a_unit) * c_unit + (b * c_unit - c * b_unit) * a_unit
+}
+
+// From any slews, going uphill by data slew and then by clock slew reaches a corner.
+proof fn corners_are_enough(
+  table: Table,
+  data_range: Range,
+  clock_range: Range,
+  xs: [Time],
+  ys: [Time],
+  best: Slews,
+) {
+  require grid.is_well_formed(table), is_in(best.data, data_range), is_in(best.clock, clock_range)
+  require every x: Time {
+    if is_cut(x, table.data_slews, data_range) { xs.has(x) }
+  }
+
+  require every y: Time {
+    if is_cut(y, table.clock_slews, clock_range) { ys.has(y) }
+  }
+
+  require every x in xs {
+    every y in ys { not beats(table, Slews { data: x, clock: y }, best) }
+  }
+
+  claim is_peak(table, data_range, clock_range, best)
+
+  prove every other: Slews {
+    if is_in(other.data, data_range) and is_in(other.clock, clock_range) {
+      not beats(table, other, best)
+    }
+  } by {
+    side = uphill_by_data(table, data_range, other)
+    data_step_is_no_worse(table, data_range, other)
+    corner = uphill_by_clock(table, clock_range, side)
+    clock_step_is_no_worse(table, clock_range, side)
+    prove xs.has(corner.data) and ys.has(corner.clock)
+    not_beating_is_transitive(table, other, side, corner)
+    not_beating_is_transitive(table, other, corner, best)
+  }
+}
+
+spec fn uphill_by_data(table: Table, range: Range, slews: Slews) -> Slews {
+  require grid.is_well_formed(table)
+
+  line = section.column_at(table, axis.locate(table.clock_slews, slews.clock), 1)
+  Slews { ..slews, data: line.uphill(range, slews.data) }
+}
+
+spec fn uphill_by_clock(table: Table, range: Range, slews: Slews) -> Slews {
+  require grid.is_well_formed(table)
+
+  line = section.row_at(table, axis.locate(table.data_slews, slews.data), 1)
+  Slews { ..slews, clock: line.uphill(range, slews.clock) }
+}
+
+proof fn data_step_is_no_worse(table: Table, range: Range, slews: Slews) {
+  require grid.is_well_formed(table), is_in(slews.data, range)
+
+  spec next = uphill_by_data(table, range, slews)
+
+  claim is_cut(next.data, table.data_slews, range) and not beats(table, slews, next)
+
+  column = axis.locate(table.clock_slews, slews.clock)
+  section.column_matches(table, slews, 1)
+  section.column_matches(table, next, 1)
+  polyline.uphill_is_no_lower(section.column_at(table, column, 1), range, slews.data)
+  (a, b) = (grid.patch_at(table, slews), grid.patch_at(table, next))
+  prove a.column == b.column
+  common_factor_keeps_sign(a.numerator(), a.row.span, b.numerator(), b.row.span, a.column.span)
+  prove scaled_difference(a, b)
+    == a.numerator() * (b.row.span * a.column.span) - b.numerator() * (a.row.span * a.column.span)
+}
+
+proof fn clock_step_is_no_worse(table: Table, range: Range, slews: Slews) {
+  require grid.is_well_formed(table), is_in(slews.clock, range)
+
+  spec next = uphill_by_clock(table, range, slews)
+
+  claim is_cut(next.clock, table.clock_slews, range) and not beats(table, slews, next)
+
+  row = axis.locate(table.data_slews, slews.data)
+  section.row_matches(table, slews, 1)
+  section.row_matches(table, next, 1)
+  polyline.uphill_is_no_lower(section.row_at(table, row, 1), range, slews.clock)
+  (a, b) = (grid.patch_at(table, slews), grid.patch_at(table, next))
+  prove a.row == b.row
+  common_factor_keeps_sign(a.numerator(), a.column.span, b.numerator(), b.column.span, a.row.span)
+  prove scaled_difference(a, b)
+    == a.numerator() * (b.column.span * a.row.span) - b.numerator() * (a.column.span * a.row.span)
+}
+
+// Multiplying both denominators by the same factor doesn't change how two fractions compare.
+proof fn common_factor_keeps_sign(a: Int, a_unit: Int, b: Int, b_unit: Int, factor: Int) {
+  require factor >= 1
+
+  spec gain = b * a_unit - a * b_unit
+  spec difference = a * (b_unit * factor) - b * (a_unit * factor)
+
+  claim if gain > 0 { difference < 0 }
+  claim if gain == 0 { difference == 0 }
+}
