@@ -154,6 +154,19 @@ pub fn PinTiming.window(self, slews: Slews, edge: Time) -> Window fails OutOfRan
 // What a worst window covers. `edge` is when the clock's edge may arrive.
 pub data Ranges { data_slew: Range, clock_slew: Range, edge: Range }
 
+// True if no range has its low end above its high end.
+pub spec fn Ranges.is_ordered(self) -> Bool {
+  @data_slew.low <= @data_slew.high
+    and @clock_slew.low <= @clock_slew.high
+    and @edge.low <= @edge.high
+}
+
+pub spec fn Ranges.has(self, slews: Slews, edge: Time) -> Bool {
+  axis.is_in(slews.data, @data_slew)
+    and axis.is_in(slews.clock, @clock_slew)
+    and axis.is_in(edge, @edge)
+}
+
 pub table RangeName | label: Str {
   data_slew         | "data slew"
   clock_slew        | "clock slew"
@@ -189,10 +202,63 @@ pub data WorstWindow {
   is_clock_slew_clamped: Bool,
 }
 
+// True if a query over these ranges, when it's refused, has to give this reason.
+internal spec fn is_reason_for(reason: Reason, ranges: Ranges) -> Bool {
+  Ranges { data_slew, clock_slew, edge } = ranges
+  match reason {
+    :reversed_range(:data_slew) => data_slew.low > data_slew.high
+    :reversed_range(:clock_slew) =>
+      data_slew.low <= data_slew.high and clock_slew.low > clock_slew.high
+    :reversed_range(:edge) =>
+      data_slew.low <= data_slew.high and clock_slew.low <= clock_slew.high and edge.low > edge.high
+    :out_of_range => ranges.is_ordered()
+  }
+}
+
+spec fn fits(femtoseconds: Int) -> Bool { Int.min_value() <= femtoseconds <= Int.max_value() }
+
+internal spec fn PinTables.worst_window_fits(self, ranges: Ranges) -> Bool {
+  require @is_sound(), ranges.is_ordered()
+
+  Ranges { data_slew, clock_slew, edge } = ranges
+  setup = grid.value_at(@setup, peak.find(@setup, data_slew, clock_slew))
+  hold = grid.value_at(@hold, peak.find(@hold, data_slew, clock_slew))
+  fits(edge.low.units - setup.units) and fits(edge.high.units + hold.units)
+}
+
+internal spec fn PinTables.has_worst_window(self, ranges: Ranges, worst: WorstWindow) -> Bool {
+  require @is_sound()
+
+  Ranges { data_slew, clock_slew, edge } = ranges
+  peak.is_peak(@setup, data_slew, clock_slew, worst.setup_slews)
+    and peak.is_peak(@hold, data_slew, clock_slew, worst.hold_slews)
+    and worst.setup == grid.value_at(@setup, worst.setup_slews)
+    and worst.hold == grid.value_at(@hold, worst.hold_slews)
+    and worst.start.units == edge.low.units - worst.setup.units
+    and worst.end.units == edge.high.units + worst.hold.units
+    and worst.is_data_slew_clamped
+      == (axis.reaches_beyond(data_slew, @setup.data_slews)
+        or axis.reaches_beyond(data_slew, @hold.data_slews))
+    and worst.is_clock_slew_clamped
+      == (axis.reaches_beyond(clock_slew, @setup.clock_slews)
+        or axis.reaches_beyond(clock_slew, @hold.clock_slews))
+}
+
 // Returns the narrowest window that contains `window`'s answer for all slews and edges in the
 // ranges. Setup and hold are reported at the slews where their exact values are largest, and a tie
 // goes to the smallest data slew, and then the smallest clock slew.
 pub fn PinTiming.worst_window(self, ranges: Ranges) -> WorstWindow fails Refused {
+  claim if fails {
+    fails Refused(refused) and refused.pin == @pin and is_reason_for(refused.reason, ranges)
+  }
+
+  claim succeeds == (ranges.is_ordered() and @tables.worst_window_fits(ranges))
+  claim if succeeds {
+    @tables.has_worst_window(ranges, result) and result.start <= result.end
+  }
+
+  claim terminates
+
   if first_reversed(ranges) is some(name) {
     fail Refused { pin: @pin, reason: :reversed_range(name) }
   }
@@ -200,6 +266,8 @@ pub fn PinTiming.worst_window(self, ranges: Ranges) -> WorstWindow fails Refused
   Ranges { data_slew, clock_slew, edge } = ranges
   setup_slews = peak.find(@tables.setup, data_slew, clock_slew)
   hold_slews = peak.find(@tables.hold, data_slew, clock_slew)
+  proof inversion.rounded_sum_is_not_negative(@tables.setup, @tables.hold, setup_slews)
+  proof peak.rounded_peak_is_largest(@tables.hold, data_slew, clock_slew, hold_slews, setup_slews)
   setup = grid.value_at(@tables.setup, setup_slews)
   hold = grid.value_at(@tables.hold, hold_slews)
   start = edge.low.checked_sub(setup) else fail @out_of_range()
@@ -235,6 +303,24 @@ pub data Check { window: WorstWindow, setup_slack: Time, hold_slack: Time, viola
 // `next_change` is the earliest at which it changes again, which may come first.
 pub fn PinTiming.check(self, ranges: Ranges, settles: Time, next_change: Time) -> Check
     fails Refused {
+  claim if fails {
+    fails Refused(refused) and refused.pin == @pin and is_reason_for(refused.reason, ranges)
+  }
+
+  claim succeeds
+    == (@worst_window(ranges) returns worst
+      and fits(worst.start.units - settles.units)
+      and fits(next_change.units - worst.end.units))
+  claim if succeeds {
+    result.window == @worst_window(ranges)
+      and result.setup_slack.units == result.window.start.units - settles.units
+      and result.hold_slack.units == next_change.units - result.window.end.units
+      and (result.violated is :setup | :both) == (result.setup_slack < 0)
+      and (result.violated is :hold | :both) == (result.hold_slack < 0)
+  }
+
+  claim terminates
+
   window = @worst_window(ranges)
   setup_slack = window.start.checked_sub(settles) else fail @out_of_range()
   hold_slack = next_change.checked_sub(window.end) else fail @out_of_range()
