@@ -1,8 +1,11 @@
-// SPEC.md's rules, as laws. This file is only here for its proofs. `PinTiming.window` claims that
-// its setup and hold are `grid.value_at`'s, so the laws about that function hold for every window.
+// SPEC.md's and NOTES.md's rules, as laws. This file is only here for its proofs.
+// `PinTiming.window` claims that its setup and hold are `grid.value_at`'s, so the laws about that
+// function hold for every window.
 import ./internal/axis { Time }
 import ./internal/grid { Slews, Table }
-import ./setuphold { Pin, PinTables, PinTiming, Rejected }
+import ./internal/inversion
+import ./internal/peak
+import ./setuphold { Pin, PinTables, PinTiming, Ranges, Rejected }
 
 // Each of the four entries around the query is weighted by the area of the opposite rectangle.
 pub proof fn value_is_bilinear_and_rounded_up(table: Table, slews: Slews) {
@@ -87,6 +90,88 @@ pub proof fn clock_slew_is_clamped(table: Table, slews: Slews) {
 
   claim if slews.clock > last {
     value == grid.value_at(table, Slews { ..slews, clock: last })
+  }
+}
+
+// The next three laws judge the queries over ranges by `window` alone.
+pub proof fn worst_window_contains_every_window(
+  timing: PinTiming,
+  ranges: Ranges,
+  slews: Slews,
+  edge: Time,
+) {
+  require ranges.has(slews, edge)
+
+  claim if timing.worst_window(ranges) returns worst {
+    timing.window(slews, edge) returns window
+      and worst.start <= window.start
+      and window.end <= worst.end
+      and window.setup <= worst.setup
+      and window.hold <= worst.hold
+  }
+
+  if timing.worst_window(ranges) returns worst {
+    Ranges { data_slew, clock_slew, .. } = ranges
+    peak.rounded_peak_is_largest(
+      timing.tables.setup, data_slew, clock_slew, worst.setup_slews, slews,
+    )
+    peak.rounded_peak_is_largest(timing.tables.hold, data_slew, clock_slew, worst.hold_slews, slews)
+    inversion.rounded_sum_is_not_negative(timing.tables.setup, timing.tables.hold, slews)
+  }
+}
+
+pub proof fn worst_window_is_no_wider_than_needed(timing: PinTiming, ranges: Ranges) {
+  claim if timing.worst_window(ranges) returns worst {
+    ranges.has(worst.setup_slews, ranges.edge.low)
+      and timing.window(worst.setup_slews, ranges.edge.low) returns first
+      and first.start == worst.start
+      and first.setup == worst.setup
+  }
+
+  claim if timing.worst_window(ranges) returns worst {
+    ranges.has(worst.hold_slews, ranges.edge.high)
+      and timing.window(worst.hold_slews, ranges.edge.high) returns last
+      and last.end == worst.end
+      and last.hold == worst.hold
+  }
+
+  if timing.worst_window(ranges) returns worst {
+    worst_window_contains_every_window(timing, ranges, worst.setup_slews, ranges.edge.low)
+    worst_window_contains_every_window(timing, ranges, worst.hold_slews, ranges.edge.high)
+  }
+}
+
+pub proof fn check_passes_exactly_when_data_is_stable(
+  timing: PinTiming,
+  ranges: Ranges,
+  settles: Time,
+  next_change: Time,
+) {
+  claim if timing.check(ranges, settles, next_change) returns check {
+    (check.violated is :neither) == every slews: Slews {
+      every edge: Time {
+        if ranges.has(slews, edge) {
+          timing.window(slews, edge) returns window
+            and settles <= window.start
+            and window.end <= next_change
+        }
+      }
+    }
+  }
+
+  if timing.check(ranges, settles, next_change) returns check {
+    worst_window_is_no_wider_than_needed(timing, ranges)
+    prove every slews: Slews {
+      every edge: Time {
+        if ranges.has(slews, edge) {
+          timing.window(slews, edge) returns window
+            and check.window.start <= window.start
+            and window.end <= check.window.end
+        }
+      }
+    } by {
+      worst_window_contains_every_window(timing, ranges, slews, edge)
+    }
   }
 }
 
