@@ -93,7 +93,7 @@ pub proof fn clock_slew_is_clamped(table: Table, slews: Slews) {
   }
 }
 
-// The next three laws judge the queries over ranges by `window` alone.
+// The next four laws judge the queries over ranges by `window` alone.
 pub proof fn worst_window_contains_every_window(
   timing: PinTiming,
   ranges: Ranges,
@@ -104,8 +104,7 @@ pub proof fn worst_window_contains_every_window(
 
   claim if timing.worst_window(ranges) returns worst {
     timing.window(slews, edge) returns window
-      and worst.start <= window.start
-      and window.end <= worst.end
+      and worst.start <= window.start <= window.end <= worst.end
       and window.setup <= worst.setup
       and window.hold <= worst.hold
   }
@@ -135,9 +134,20 @@ pub proof fn worst_window_is_no_wider_than_needed(timing: PinTiming, ranges: Ran
       and last.hold == worst.hold
   }
 
+  claim if timing.worst_window(ranges) returns worst { worst.start <= worst.end }
+
   if timing.worst_window(ranges) returns worst {
     worst_window_contains_every_window(timing, ranges, worst.setup_slews, ranges.edge.low)
     worst_window_contains_every_window(timing, ranges, worst.hold_slews, ranges.edge.high)
+  }
+}
+
+// `worst_window` claims that, for ordered ranges, it succeeds if this holds.
+pub proof fn every_window_fits_means_none_is_refused(timing: PinTiming, ranges: Ranges) {
+  claim timing.every_window_fits(ranges) == every slews: Slews {
+    every edge: Time {
+      if ranges.has(slews, edge) { timing.window(slews, edge) returns _ }
+    }
   }
 }
 

@@ -217,11 +217,17 @@ internal spec fn is_reason_for(reason: Reason, ranges: Ranges) -> Bool {
 
 spec fn fits(femtoseconds: Int) -> Bool { Int.min_value() <= femtoseconds <= Int.max_value() }
 
+// This doesn't call `window`, since an importer's proofs don't know that the call returns.
+spec fn PinTiming.window_fits(self, slews: Slews, edge: Time) -> Bool {
+  fits(edge.units - grid.value_at(@tables.setup, slews).units)
+    and fits(edge.units + grid.value_at(@tables.hold, slews).units)
+}
+
 // True if `window` answers for all slews and edges in the ranges.
 pub spec fn PinTiming.every_window_fits(self, ranges: Ranges) -> Bool {
   every slews: Slews {
     every edge: Time {
-      if ranges.has(slews, edge) { @window(slews, edge) returns _ }
+      if ranges.has(slews, edge) { @window_fits(slews, edge) }
     }
   }
 }
@@ -248,13 +254,14 @@ internal spec fn PinTables.has_worst_window(self, ranges: Ranges, worst: WorstWi
 // ranges. Setup and hold are reported at the slews where their exact values are largest, and a tie
 // goes to the smallest data slew, and then the smallest clock slew.
 pub fn PinTiming.worst_window(self, ranges: Ranges) -> WorstWindow fails Refused {
+  // Importers prove these claims again, so the laws that follow from them are in proved.stet.
   claim if fails {
     fails Refused(refused) and refused.pin == @pin and is_reason_for(refused.reason, ranges)
   }
 
-  claim succeeds == (ranges.is_ordered() and @every_window_fits(ranges))
+  claim if ranges.is_ordered() and @every_window_fits(ranges) { succeeds }
   claim if succeeds {
-    @tables.has_worst_window(ranges, result) and result.start <= result.end
+    ranges.is_ordered() and @tables.has_worst_window(ranges, result)
   }
 
   claim terminates
@@ -266,9 +273,10 @@ pub fn PinTiming.worst_window(self, ranges: Ranges) -> WorstWindow fails Refused
   Ranges { data_slew, clock_slew, edge } = ranges
   setup_slews = peak.find(@tables.setup, data_slew, clock_slew)
   hold_slews = peak.find(@tables.hold, data_slew, clock_slew)
-  proof inversion.rounded_sum_is_not_negative(@tables.setup, @tables.hold, setup_slews)
-  proof peak.rounded_peak_is_largest(@tables.hold, data_slew, clock_slew, hold_slews, setup_slews)
-  proof peaks_decide_what_fits(self, ranges, setup_slews, hold_slews)
+  prove if @every_window_fits(ranges) {
+    @window_fits(setup_slews, edge.low) and @window_fits(hold_slews, edge.high)
+  }
+
   setup = grid.value_at(@tables.setup, setup_slews)
   hold = grid.value_at(@tables.hold, hold_slews)
   start = edge.low.checked_sub(setup) else fail @out_of_range()
@@ -284,44 +292,6 @@ pub fn PinTiming.worst_window(self, ranges: Ranges) -> WorstWindow fails Refused
       or axis.clamps(@tables.hold.data_slews, data_slew),
     is_clock_slew_clamped: axis.clamps(@tables.setup.clock_slews, clock_slew)
       or axis.clamps(@tables.hold.clock_slews, clock_slew),
-  }
-}
-
-proof fn peaks_decide_what_fits(
-  timing: PinTiming,
-  ranges: Ranges,
-  setup_slews: Slews,
-  hold_slews: Slews,
-) {
-  spec tables = timing.tables
-
-  require ranges.is_ordered()
-  require peak.is_peak(tables.setup, ranges.data_slew, ranges.clock_slew, setup_slews)
-  require peak.is_peak(tables.hold, ranges.data_slew, ranges.clock_slew, hold_slews)
-
-  spec start = ranges.edge.low.units - grid.value_at(tables.setup, setup_slews).units
-  spec end = ranges.edge.high.units + grid.value_at(tables.hold, hold_slews).units
-
-  claim timing.every_window_fits(ranges) == (fits(start) and fits(end))
-
-  if fits(start) and fits(end) {
-    prove every slews: Slews {
-      every edge: Time {
-        if ranges.has(slews, edge) { timing.window(slews, edge) returns _ }
-      }
-    } by {
-      peak.rounded_peak_is_largest(
-        tables.setup, ranges.data_slew, ranges.clock_slew, setup_slews, slews,
-      )
-      peak.rounded_peak_is_largest(
-        tables.hold, ranges.data_slew, ranges.clock_slew, hold_slews, slews,
-      )
-      inversion.rounded_sum_is_not_negative(tables.setup, tables.hold, slews)
-    }
-  } else {
-    prove ranges.has(setup_slews, ranges.edge.low) and ranges.has(hold_slews, ranges.edge.high)
-    prove not (timing.window(setup_slews, ranges.edge.low) returns _
-      and timing.window(hold_slews, ranges.edge.high) returns _)
   }
 }
 

@@ -11,7 +11,10 @@ cd "$project"
 stet new . tool empty > /dev/null
 stet add "$package" chip/setuphold > /dev/null
 cat > src/main.stet <<'END'
-import chip/setuphold { OutOfRange, Pin, PinTables, PinTiming, Rejected, Slews, Time, Window }
+import chip/setuphold {
+  Check, OutOfRange, Pin, PinTables, PinTiming, Range, Ranges, Refused, Rejected, Slews, Time,
+  Window, WorstWindow,
+}
 
 must not panic
 must terminate
@@ -38,9 +41,39 @@ pub fn window_of(timing: PinTiming, slews: Slews, edge: Time) -> Window {
   timing.window(slews, edge)
 }
 
+pub fn worst_window_of(timing: PinTiming, ranges: Ranges) -> WorstWindow {
+  claim if ranges.is_ordered() and timing.every_window_fits(ranges) { succeeds }
+  claim if succeeds {
+    ranges.is_ordered()
+      and result.start == ranges.edge.low - result.setup
+      and result.end == ranges.edge.high + result.hold
+      and ranges.has(result.setup_slews, ranges.edge.low)
+  } else {
+    fails Refused(refused) and refused.pin == timing.pin
+  }
+
+  timing.worst_window(ranges)
+}
+
+pub fn check_of(timing: PinTiming, ranges: Ranges, settles: Time, next_change: Time) -> Check {
+  claim if succeeds {
+    (result.violated is :neither)
+      == (settles <= result.window.start and result.window.end <= next_change)
+  } else {
+    fails Refused(refused) and refused.pin == timing.pin
+  }
+
+  timing.check(ranges, settles, next_change)
+}
+
 fn main() {
   timing = timing_of(Map(), Pin { cell: "DFF_X1", name: "D" })
   _ = window_of(timing, Slews { data: 0, clock: 0 }, edge: 0)
+
+  range = Range { low: 0, high: 1 }
+  ranges = Ranges { data_slew: range, clock_slew: range, edge: range }
+  _ = worst_window_of(timing, ranges)
+  _ = check_of(timing, ranges, settles: 0, next_change: 1)
 }
 END
 
