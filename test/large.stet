@@ -1,0 +1,44 @@
+// Runs checks on large tables, in an optimized build.
+import setuphold { Pin, PinTables, PinTiming, Range, Ranges, Slews, Table, Time }
+
+const pin = Pin { cell: "DFF_X1", name: "D" }
+
+data WrongAnswer { setup_slews: Slews }
+data TooSlow { checks_done: Int }
+
+// The axes have a point at each whole nanosecond. Every entry is 0, apart from a 1 in the middle.
+fn timing_of(rows: Size, columns: Size) -> PinTiming {
+  var values = List.filled(rows, List.filled(columns, Time(0)))
+  values[rows / 2][columns / 2] = 1
+  table = Table {
+    data_slews: List.filled_by(rows, i => Time(i)),
+    clock_slews: List.filled_by(columns, i => Time(i)),
+    values,
+  }
+
+  setuphold.load(pin, _ => PinTables { setup: table, hold: table })
+}
+
+fn expect_peak(timing: PinTiming, range: Range, peak: Slews) {
+  ranges = Ranges { data_slew: range, clock_slew: range, edge: Range { low: 0, high: 0 } }
+  check = timing.check(ranges, settles: -1, next_change: 1)
+  if check.window.setup_slews != peak or check.setup_slack != 0 or check.hold_slack != 0 {
+    fail WrongAnswer { setup_slews: check.window.setup_slews }
+  }
+}
+
+// These take well under a second. Scanning or copying the axis for each would take minutes.
+fn expect_narrow_checks_are_quick(timing: PinTiming, peak: Slews) {
+  deadline = Clock.monotonic() + 20s
+  for checks_done in 0..100_000 {
+    expect_peak(timing, Range { low: 499_999.5, high: 500_000.5 }, peak)
+    if Clock.monotonic() > deadline { fail TooSlow { checks_done } }
+  }
+}
+
+fn main() {
+  every_time = Range { low: Time.units(Int.min_value()), high: Time.units(Int.max_value()) }
+  expect_peak(timing_of(1000, 1000), every_time, Slews { data: 500, clock: 500 })
+  expect_narrow_checks_are_quick(timing_of(1_000_000, 1), Slews { data: 500_000, clock: 499_999.5 })
+  expect_narrow_checks_are_quick(timing_of(1, 1_000_000), Slews { data: 499_999.5, clock: 500_000 })
+}
