@@ -1,11 +1,11 @@
 # setuphold
 
-A Stet package that computes the window around a clock edge in which a flip-flop's data must be stable. You supply a lookup for a pin's setup and hold tables, each indexed by data slew and clock slew. The package interpolates both bilinearly, clamps a slew that's beyond an axis to that axis's end, and returns the window from edge − setup to edge + hold.
+A Stet package that computes the window around a clock edge in which a flip-flop's data must be stable. You supply a lookup for a pin's setup and hold tables, each indexed by data slew and clock slew. The package interpolates both bilinearly, clamps a slew that's beyond an axis to that axis's end, and returns the window from edge − setup to edge + hold. Given ranges of slew and clock arrival, it also finds the worst window, and checks your data against it.
 
 Add it to your program with `stet add PATH/TO/THIS/FOLDER chip/setuphold`. Your first `stet prove` or `stet release` proves some of the package's claims again, which takes about 15 seconds.
 
 ```stet
-import chip/setuphold { Pin, PinTables, Slews, Table }
+import chip/setuphold { Pin, PinTables, Range, Ranges, Slews, Table }
 
 fn main() {
   pin = Pin { cell: "DFF_X1", name: "D" }
@@ -23,6 +23,17 @@ fn main() {
   timing = setuphold.load(pin, wanted => library.get(wanted))
   window = timing.window(Slews { data: 0.2, clock: 0.4 }, edge: 10)
   Console.print("{window.start} to {window.end} ns")  // 9.875000 to 10.035000 ns
+
+  ranges = Ranges {
+    data_slew: Range { low: 0.2, high: 0.4 },
+    clock_slew: Range { low: 0.3, high: 0.8 },
+    edge: Range { low: 9.98, high: 10.02 },
+  }
+
+  check = timing.check(ranges, settles: 9.8, next_change: 10.1)
+  Console.print("{check.window.start} to {check.window.end} ns")  // 9.747500 to 10.055000 ns
+  Console.print("slacks {check.setup_slack}, {check.hold_slack}")  // slacks -0.052500, 0.045000
+  Console.print("violated: {check.violated.name}")  // violated: setup
 }
 ```
 
@@ -33,6 +44,8 @@ demo/main.stet is a longer example, with a negative setup and a pin that's rejec
 |-|-|
 | `load(pin, lookup)` | Calls your lookup once, checks the tables and returns a `PinTiming`. It fails with `Rejected { pin, problem }`, or with your lookup's own failure. |
 | `timing.window(slews, edge)` | Returns a `Window { start, end, setup, hold }`. It fails with `OutOfRange` only if an end is beyond what a `Time` can hold. |
+| `timing.worst_window(ranges)` | Returns the `WorstWindow` over all slews and edges in your ranges. It fails with `Refused { pin, reason }`. |
+| `timing.check(ranges, settles, next_change)` | Returns a `Check { window, setup_slack, hold_slack, violated }`. It fails with `Refused` too. |
 
 Load each pin once, and keep its `PinTiming`. With 7 × 7 tables, a load takes about 10 to 100 µs, and a window about 0.15 µs. A load tries every data slew of either table with every clock slew of either. So a 4,000 × 1 setup table with a 1 × 4,000 hold table takes 2 to 7 seconds.
 
@@ -50,8 +63,27 @@ A rejection prints as, for example, `pin DFF_X1/D has a bad setup table: the clo
 | `bad_setup_table(flaw)`, `bad_hold_table(flaw)` | An axis is empty or doesn't strictly increase, or the values don't match the axes. |
 | `ends_before_start(slews)` | The exact setup + hold is negative at those slews, whether or not you'd ever ask about them. A sum of zero is allowed. |
 
+## Worst windows and checks
+A `Range` includes both of its ends. A table can peak inside one, so trying only the ends can miss a violation. A `WorstWindow` has these fields.
+
+| Fields | What they are |
+|-|-|
+| `start`, `end` | The earliest edge − setup, and the latest edge + hold. |
+| `setup`, `hold` | The largest of each that `window` gives at any slews in the ranges. |
+| `setup_slews`, `hold_slews` | Where each is largest, before rounding. A tie goes to the smallest data slew, and then the smallest clock slew. |
+| `is_data_slew_clamped`, `is_clock_slew_clamped` | Whether any of that range is beyond that axis of either table. An axis with one point never counts. |
+
+For a check, `settles` is the latest time at which your data settles, and `next_change` is the earliest at which it changes again. The setup slack is `start − settles`, and the hold slack is `next_change − end`. `violated` is `neither`, `setup`, `hold` or `both`, by which slacks are negative, so zero passes.
+
+| Reason for a refusal | When |
+|-|-|
+| `reversed_range(name)` | That range's low end is above its high end. It's the first such of `data_slew`, `clock_slew` and `edge`. |
+| `out_of_range` | An end of the worst window, or a slack, is beyond what a `Time` can hold. |
+
+A query's time grows with the number of table entries that your ranges cover, and not with their width. With 7 × 7 tables, it takes from about 1 µs, for ranges of no width, to 15 to 45 µs for ones that cover every entry.
+
 ## What's proved
-For all tables, slews and edges:
+For all tables, slews, edges and ranges:
 - Setup and hold are the exact bilinear values, rounded up to the femtosecond. A query on a table's grid gives that entry.
 - Each lies between the smallest and largest of the four entries around the query.
 - A query beyond an axis gives the same value as one at that axis's end.
@@ -59,13 +91,17 @@ For all tables, slews and edges:
 - `load` calls the lookup once, for your pin. If the lookup fails, that failure is passed on, and if it returns none, the pin is rejected with `no_tables`.
 - Tables are accepted, and kept unchanged, exactly when their axes are non-empty and strictly increase, their values match the axes, and setup + hold isn't negative at any slews.
 - A rejection has your pin and its first problem, in the order that NOTES.md gives, with the right axis, index, row, counts or slews.
-- The package's own code never panics. `window` always ends, and so does `load` if your lookup does.
+- The worst window contains every window for slews and an edge in your ranges. One of them starts where it starts, and one ends where it ends. Its setup and hold are the largest of theirs.
+- Its slews are in your ranges, and are where the exact values are largest, with ties and clamping reported as above.
+- A check has that worst window, and the slacks and violations above. Unless it's refused, it passes exactly when your data is stable through every one of those windows.
+- A worst window is refused exactly when a range is reversed, or one of those windows doesn't fit in a `Time`. A check is refused exactly when its worst window is, or a slack doesn't fit. The refusal has your pin and the right reason.
+- The package's own code never panics. `window`, `worst_window` and `check` always end, and so does `load` if your lookup does.
 
 **Where the proofs stop.** A function that takes a closure is only proved for the closures that it's given. So proved.stet gives `load` a lookup in a Map, and one that may return anything or fail, with a failure type of its own. Nothing is proved about your lookup's code. The proofs rely on the claims of Stet's `big` and standard libraries, and don't cover running out of memory.
 
 ## What's checked in other ways
 - **The compiler** refuses a lookup that changes your library, except in a web page, and code that builds or edits a `PinTiming` without `load`. test/misuse.sh checks that it still does, and that a lookup which only reads is accepted. The compiler also checks that interpolating a value never allocates.
-- **Only tested:** the wording of messages, including the pin's name in them; that a `PinTiming` doesn't see later changes to the library; and that a program which imports the package can be proved and released. For that, test/readme.sh releases and runs the example above, and test/importer.sh proves a caller that relies on `load` and `window`, each in a new project. The package is also compared with a slow model on 2,000 random pairs of small tables.
-- **Measured by hand:** the times for a load and a window. No test checks them.
+- **Only tested:** the wording of messages, including the pin's name in them; that a `PinTiming` doesn't see later changes to the library; and that a program which imports the package can be proved and released. For that, test/readme.sh releases and runs the example above, and test/importer.sh proves a caller that relies on all four calls, each in a new project. The package is also compared with a slow model on 2,000 random pairs of small tables, and so are the queries over ranges, where the model tries every femtosecond. How a query's time grows is only tested too: test/large.stet runs the widest ranges on a million entries, and 100,000 narrow checks on an axis of a million points.
+- **Measured by hand:** the times for a load, a window and a check. No test checks them.
 
 No rule is left to a check at run time. To run everything, use `stet prove --thorough` and then `stet test --thorough --scripts`.
