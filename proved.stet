@@ -110,6 +110,7 @@ pub proof fn worst_window_contains_every_window(
   }
 
   if timing.worst_window(ranges) returns worst {
+    // Neither value is above its peak, and the window between them isn't inverted, so it fits.
     Ranges { data_slew, clock_slew, .. } = ranges
     peak.rounded_peak_is_largest(
       timing.tables.setup, data_slew, clock_slew, worst.setup_slews, slews,
@@ -137,6 +138,7 @@ pub proof fn worst_window_is_no_wider_than_needed(timing: PinTiming, ranges: Ran
   claim if timing.worst_window(ranges) returns worst { worst.start <= worst.end }
 
   if timing.worst_window(ranges) returns worst {
+    // Both of those windows are in the ranges, so neither is refused.
     worst_window_contains_every_window(timing, ranges, worst.setup_slews, ranges.edge.low)
     worst_window_contains_every_window(timing, ranges, worst.hold_slews, ranges.edge.high)
   }

@@ -100,7 +100,6 @@ fn cuts(points: [Time], range: Range) -> List<Time> {
     if is_cut(slew, points, range) { result.has(slew) }
   }
 
-  proof polyline.points_increase(points)
   if range.low == range.high { return [range.low] }
 
   first = points.partition_point(point => point <= range.low)
@@ -112,6 +111,7 @@ fn cuts(points: [Time], range: Range) -> List<Time> {
 fn exceeds(a: Patch, b: Patch) -> Bool {
   claim result == (scaled_difference(a, b) > 0)
 
+  // Whichever is larger when rounded is larger exactly, so only equal ones need the slow test.
   proof rounding_keeps_order(a, b)
   proof rounding_keeps_order(b, a)
   (a_up, b_up) = (a.value(), b.value())

@@ -14,8 +14,6 @@ pub proof fn rounded_peak_is_largest(
 
   claim grid.value_at(table, other) <= grid.value_at(table, best)
 
-  prove not beats(table, other, best)
-
   rounding_keeps_order(grid.patch_at(table, other), grid.patch_at(table, best))
 }
 
@@ -75,9 +73,6 @@ proof fn fractions_are_ordered(a: Int, a_unit: Int, b: Int, b_unit: Int, c: Int,
   claim if a * c_unit - c * a_unit == 0 {
     a * b_unit - b * a_unit == 0 and b * c_unit - c * b_unit == 0
   }
-
-  prove (a * c_unit - c * a_unit) * b_unit
-    == (a * b_unit - b * a_unit) * c_unit + (b * c_unit - c * b_unit) * a_unit
 }
 
 // From any slews, going uphill by data slew and then by clock slew reaches a corner.
@@ -147,8 +142,6 @@ proof fn data_step_is_no_worse(table: Table, range: Range, slews: Slews) {
   (a, b) = (grid.patch_at(table, slews), grid.patch_at(table, next))
   prove a.column == b.column
   common_factor_keeps_sign(a.numerator(), a.row.span, b.numerator(), b.row.span, a.column.span)
-  prove scaled_difference(a, b)
-    == a.numerator() * (b.row.span * a.column.span) - b.numerator() * (a.row.span * a.column.span)
 }
 
 proof fn clock_step_is_no_worse(table: Table, range: Range, slews: Slews) {
@@ -165,8 +158,6 @@ proof fn clock_step_is_no_worse(table: Table, range: Range, slews: Slews) {
   (a, b) = (grid.patch_at(table, slews), grid.patch_at(table, next))
   prove a.row == b.row
   common_factor_keeps_sign(a.numerator(), a.column.span, b.numerator(), b.column.span, a.row.span)
-  prove scaled_difference(a, b)
-    == a.numerator() * (b.column.span * a.row.span) - b.numerator() * (a.column.span * a.row.span)
 }
 
 // Multiplying both denominators by the same factor doesn't change how two fractions compare.

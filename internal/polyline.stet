@@ -124,7 +124,7 @@ pub proof fn uphill_is_no_lower(f: Polyline, range: Range, x: Slew) {
   claim is_in(z, range) and (z == range.low or z == range.high or f.axis.points.has(z))
   claim gain > 0 or (gain == 0 and z <= x)
 
-  prove f.is_same_piece(x, z)
+  // z is on x's piece, so the gain is the piece's slope times the step.
   piece_is_straight(f, x, z)
   prove gain == f.rise(x) * (z.units - x.units) * f.denominator(z)
 }
@@ -138,7 +138,7 @@ proof fn piece_is_straight(f: Polyline, x: Slew, z: Slew) {
   points_increase(f.axis.points)
 }
 
-pub proof fn points_increase(points: [Time]) {
+proof fn points_increase(points: [Time]) {
   require is_axis(points)
 
   claim every j in 0..points.size {
