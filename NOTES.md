@@ -1,7 +1,7 @@
 # Notes
 
 ## Open questions about the spec
-None.
+- **Should negative margins be refused if they'd make a window end before it starts?** The ticket allows any margin whose entries fit in a time, but rules 4 and 5 forbid such a window. The rules are kept, so those margins are refused, as `load` would reject the edited tables. As with a load, one bad corner is enough, even at slews that a design never reaches. To allow them, the owner would have to say what such a window means, and what a check against it does.
 
 ## Rules that must always hold
 1. My setup and hold are the bilinear interpolation of my tables, and rounding never makes the window narrower than that.
@@ -13,6 +13,8 @@ None.
 7. The package never stops my program from being proved and released.
 8. The worst window contains every window that my pin gives for slews and an edge in my ranges, and is no wider than that needs: one of them starts where it starts, and one ends where it ends.
 9. A check passes exactly when my data is stable through every one of those windows: it settles by each one's start, and doesn't change before its end.
+10. A margin moves its own end of every window by exactly that much, and leaves the other end where it was.
+11. Adding margins never changes the pin that I started from.
 
 ## Other rules
 - The formula decides the signs. A negative setup puts the window after the edge and a negative hold puts it before, although SPEC.md's opening says "after" of a negative hold.
@@ -33,3 +35,7 @@ None.
 - Data that next changes before it settles isn't refused, and its slacks are worked out as usual.
 - A range whose low end is above its high end is refused. Only the first is reported, in the order data slew, clock slew, edge.
 - Otherwise a worst window or a check is refused only if an end of the worst window, or a slack, is beyond what a time can hold. Every refusal names the pin.
+- Margins give a new pin with the same cell and name, without calling the lookup. Each may be positive, zero or negative, and is added to every entry of its table, so later margins add to earlier ones.
+- A pin with margins reports the same worst slews and clamping as the pin that it came from.
+- Margins are refused if an entry plus its margin is beyond what a time can hold, or if a window would end before it starts. The refusal names the pin, and only the first reason: the setup table, then the hold table, and then their sum, at the slews that a load would report.
+- Each pair of margins is judged when it's added, so a pair is refused even if a later one would make up for it.
