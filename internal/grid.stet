@@ -146,3 +146,16 @@ pub fn value_at(table: Table, slews: Slews) -> Time {
 
   Time.units(patch_at(table, slews).value())
 }
+
+// Adds `amount` to every entry. Returns none if a Time can't hold one of the sums.
+pub fn shifted(table: Table, amount: Time) -> Table? {
+  var values = List<List<Time>>()
+  for row in table.values { values.push(try shifted_row(row, amount)) }
+  Table { data_slews: table.data_slews, clock_slews: table.clock_slews, values }
+}
+
+fn shifted_row(row: [Time], amount: Time) -> List<Time>? {
+  var sums = List<Time>()
+  for entry in row { sums.push(try entry.checked_add(amount)) }
+  sums
+}

@@ -86,3 +86,16 @@ test "a flaw says where it is" {
   expect "{Flaw.wrong_row_size(row: 0, expected: 2, found: 1)}"
     == "row 0 has 1 value for 2 clock slews"
 }
+
+test "shifting a table moves every entry, and neither axis" {
+  expect shifted(sample, -0.1) == Table { ..sample, values: [[0, -0.08], [0.2, 0.04], [0.4, -0.5]] }
+  expect shifted(sample, 0) == sample
+}
+
+test "a table can be shifted until its largest or smallest entry reaches the end of a Time" {
+  least = Time.units(Int.min_value())
+  most = Time.units(Int.max_value())
+  expect shifted(sample, most - 0.5) is some(raised) and raised.values[2][0] == most
+  expect shifted(sample, least + 0.4) is some(lowered) and lowered.values[2][1] == least
+  expect shifted(sample, each(most - 0.499999, least + 0.399999)) is none
+}
