@@ -2,7 +2,7 @@
 //
 // `load` gets a pin's setup and hold tables from the caller's lookup, and checks them once.
 // A `PinTiming` then answers any number of queries: `window` for given slews and an edge, and
-// `worst_window` and `check` for ranges of them.
+// `worst_window` and `check` for ranges of them. `with_margins` makes another `PinTiming` from it.
 
 pub module
 
@@ -344,3 +344,44 @@ table violated(misses_setup: Bool, misses_hold: Bool) -> Violated {
 }
 
 fn PinTiming.out_of_range(self) -> Refused { Refused { pin: @pin, reason: :out_of_range } }
+
+pub type MarginProblem =
+  | setup_out_of_range  // An entry of that table plus its margin is beyond what a Time can hold.
+  | hold_out_of_range
+  | ends_before_start(Slews)  // With the margins, the exact setup + hold is negative there.
+
+pub data MarginsRefused { pin: Pin, problem: MarginProblem }
+
+pub MarginsRefused is Shown {
+  fn text(self) -> Text {
+    match @problem {
+      :setup_out_of_range =>
+        "pin {@pin}'s setup table would be beyond the range of a Time with its margin"
+      :hold_out_of_range =>
+        "pin {@pin}'s hold table would be beyond the range of a Time with its margin"
+      :ends_before_start(slews) => {
+        place = "data slew {slews.data} ns and clock slew {slews.clock} ns"
+        "pin {@pin}'s margins would make its window end before it starts, at {place}"
+      }
+    }
+  }
+}
+
+// Returns a new PinTiming for the same pin, whose setup and hold are larger by these margins at any
+// slews. A negative margin narrows the window, and is refused if it would end before it starts.
+pub fn PinTiming.with_margins(self, setup: Time, hold: Time) -> PinTiming fails MarginsRefused {
+  tables = PinTables {
+    setup: grid.shifted(@tables.setup, setup) else fail @margins_refused(:setup_out_of_range),
+    hold: grid.shifted(@tables.hold, hold) else fail @margins_refused(:hold_out_of_range),
+  }
+
+  if inversion.find(tables.setup, tables.hold) is some(slews) {
+    fail @margins_refused(:ends_before_start(slews))
+  }
+
+  PinTiming { pin: @pin, tables }
+}
+
+fn PinTiming.margins_refused(self, problem: MarginProblem) -> MarginsRefused {
+  MarginsRefused { pin: @pin, problem }
+}
