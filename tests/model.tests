@@ -4,7 +4,10 @@
 // The tables are a few femtoseconds across, so that every possible query can be tried and rounding
 // matters in most of them.
 import random
-import setuphold { Pin, PinTables, PinTiming, Range, Ranges, Rejected, Slews, Table, Time, Window }
+import setuphold {
+  MarginsRefused, Pin, PinTables, PinTiming, Range, Ranges, Rejected, Slews, Table, Time, Window,
+  WorstWindow,
+}
 
 const pin = Pin { cell: "DFF_X1", name: "D" }
 
@@ -155,6 +158,14 @@ fn random_range(edit rng: random.Rng, least: Int, count: Int) -> Range {
   Range { low: min(a, b), high: max(a, b) }
 }
 
+fn random_ranges(edit rng: random.Rng) -> Ranges {
+  Ranges {
+    data_slew: random_range(edit rng, least: -2, count: extent + 4),
+    clock_slew: random_range(edit rng, least: -2, count: extent + 4),
+    edge: random_range(edit rng, least: -2, count: 5),
+  }
+}
+
 fn every_window(timing: PinTiming, ranges: Ranges) -> List<Window> {
   slews_in(ranges).flat_map(slews => times_in(ranges.edge).map(edge => timing.window(slews, edge)))
 }
@@ -193,16 +204,73 @@ test "worst windows and checks agree with trying every slew and edge in the rang
     tables = random_tables(edit rng)
     timing = setuphold.load(pin, _ => tables) catch Rejected(_) { continue }
     accepted += 1
-    for _ in 0..3 {
-      ranges = Ranges {
-        data_slew: random_range(edit rng, least: -2, count: extent + 4),
-        clock_slew: random_range(edit rng, least: -2, count: extent + 4),
-        edge: random_range(edit rng, least: -2, count: 5),
-      }
-
-      check_ranges_against_model(timing, ranges)
-    }
+    for _ in 0..3 { check_ranges_against_model(timing, random_ranges(edit rng)) }
   }
 
   expect accepted > rounds / 4
+}
+
+data Margins { setup: Time, hold: Time }
+
+fn value_with(margin: Time, table: Table, slews: Slews) -> Fraction {
+  exact_value(table, slews).plus(Fraction { numerator: margin.units, denominator: 1 })
+}
+
+fn is_inverted_with(margins: Margins, tables: PinTables, slews: Slews) -> Bool {
+  setup = value_with(margins.setup, tables.setup, slews)
+  setup.plus(value_with(margins.hold, tables.hold, slews)).numerator < 0
+}
+
+// `total` is the sum of all the margins that lead from `loaded` to `adjusted`.
+fn check_margins_against_model(
+  loaded: PinTiming,
+  total: Margins,
+  adjusted: PinTiming,
+  ranges: Ranges,
+) {
+  for slews in every_query() {
+    expect not is_inverted_with(total, loaded.tables, slews)
+
+    setup = value_with(total.setup, loaded.tables.setup, slews).rounded_up()
+    hold = value_with(total.hold, loaded.tables.hold, slews).rounded_up()
+    expect adjusted.window(slews, edge: 0) == Window { start: -setup, end: hold, setup, hold }
+  }
+
+  worst = loaded.worst_window(ranges)
+  expect adjusted.worst_window(ranges) == WorstWindow {
+    ..worst,
+    start: worst.start - total.setup,
+    end: worst.end + total.hold,
+    setup: worst.setup + total.setup,
+    hold: worst.hold + total.hold,
+  }
+
+  check_ranges_against_model(adjusted, ranges)
+}
+
+test "margins are refused, or add up and move every window, as the model says" {
+  var rng = random.new(3), accepted = 0, refused = 0
+  for _ in 0..1000 {
+    tables = random_tables(edit rng)
+    loaded = setuphold.load(pin, _ => tables) catch Rejected(_) { continue }
+    var adjusted = loaded, total = Margins { setup: 0, hold: 0 }
+    for _ in 0..3 {
+      (setup, hold) = (Time.units(rng.below(9) - 5), Time.units(rng.below(9) - 4))
+      next_total = Margins { setup: total.setup + setup, hold: total.hold + hold }
+      adjusted = adjusted.with_margins(setup, hold) catch MarginsRefused(refusal) {
+        expect refusal.pin == pin
+        expect refusal.problem is :ends_before_start(slews)
+          and is_inverted_with(next_total, tables, slews)
+        refused += 1
+        continue
+      }
+
+      total = next_total
+      accepted += 1
+      check_margins_against_model(loaded, total, adjusted, random_ranges(edit rng))
+    }
+  }
+
+  // Both outcomes have to be common, or the test would show little.
+  expect accepted > 400 and refused > 400
 }
