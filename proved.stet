@@ -5,7 +5,8 @@ import ./internal/axis { Time }
 import ./internal/grid { Slews, Table }
 import ./internal/inversion
 import ./internal/peak
-import ./setuphold { Pin, PinTables, PinTiming, Ranges, Rejected }
+import ./internal/shift
+import ./setuphold { Pin, PinTables, PinTiming, Ranges, Rejected, fits }
 
 // Each of the four entries around the query is weighted by the area of the opposite rectangle.
 pub proof fn value_is_bilinear_and_rounded_up(table: Table, slews: Slews) {
@@ -184,6 +185,48 @@ pub proof fn check_passes_exactly_when_data_is_stable(
     } by {
       worst_window_contains_every_window(timing, ranges, slews, edge)
     }
+  }
+}
+
+pub proof fn margin_moves_only_its_own_end(
+  timing: PinTiming,
+  setup: Time,
+  hold: Time,
+  slews: Slews,
+  edge: Time,
+) {
+  claim if timing.with_margins(setup, hold) returns adjusted
+      and timing.window(slews, edge) returns before {
+    if adjusted.window(slews, edge) returns after {
+      after.start.units == before.start.units - setup.units
+        and after.end.units == before.end.units + hold.units
+        and after.setup.units == before.setup.units + setup.units
+        and after.hold.units == before.hold.units + hold.units
+    } else {
+      not fits(before.start.units - setup.units) or not fits(before.end.units + hold.units)
+    }
+  }
+
+  values_move_by_their_margins(timing, setup, hold, slews)
+}
+
+// This also covers an edge at which only the new pin's window fits in a Time.
+pub proof fn values_move_by_their_margins(
+  timing: PinTiming,
+  setup: Time,
+  hold: Time,
+  slews: Slews,
+) {
+  claim if timing.with_margins(setup, hold) returns adjusted {
+    grid.value_at(adjusted.tables.setup, slews).units
+        == grid.value_at(timing.tables.setup, slews).units + setup.units
+      and grid.value_at(adjusted.tables.hold, slews).units
+        == grid.value_at(timing.tables.hold, slews).units + hold.units
+  }
+
+  if timing.with_margins(setup, hold) returns adjusted {
+    shift.value_moves(timing.tables.setup, setup, adjusted.tables.setup, slews)
+    shift.value_moves(timing.tables.hold, hold, adjusted.tables.hold, slews)
   }
 }
 

@@ -215,7 +215,9 @@ internal spec fn is_reason_for(reason: Reason, ranges: Ranges) -> Bool {
   }
 }
 
-spec fn fits(femtoseconds: Int) -> Bool { Int.min_value() <= femtoseconds <= Int.max_value() }
+internal spec fn fits(femtoseconds: Int) -> Bool {
+  Int.min_value() <= femtoseconds <= Int.max_value()
+}
 
 // This doesn't call `window`, since an importer's proofs don't know that the call returns.
 spec fn PinTiming.window_fits(self, slews: Slews, edge: Time) -> Bool {
@@ -370,6 +372,14 @@ pub MarginsRefused is Shown {
 // Returns a new PinTiming for the same pin, whose setup and hold are larger by these margins at any
 // slews. A negative margin narrows the window, and is refused if it would end before it starts.
 pub fn PinTiming.with_margins(self, setup: Time, hold: Time) -> PinTiming fails MarginsRefused {
+  claim if succeeds {
+    result.pin == @pin
+      and grid.is_shifted(@tables.setup, setup, result.tables.setup)
+      and grid.is_shifted(@tables.hold, hold, result.tables.hold)
+  }
+
+  claim terminates
+
   tables = PinTables {
     setup: grid.shifted(@tables.setup, setup) else fail @margins_refused(:setup_out_of_range),
     hold: grid.shifted(@tables.hold, hold) else fail @margins_refused(:hold_out_of_range),
