@@ -230,6 +230,40 @@ pub proof fn values_move_by_their_margins(
   }
 }
 
+pub proof fn margins_keep_the_worst_slews_and_clamping(
+  timing: PinTiming,
+  setup: Time,
+  hold: Time,
+  ranges: Ranges,
+) {
+  claim if timing.with_margins(setup, hold) returns adjusted
+      and timing.worst_window(ranges) returns before
+      and adjusted.worst_window(ranges) returns after {
+    after.setup_slews == before.setup_slews
+      and after.hold_slews == before.hold_slews
+      and after.is_data_slew_clamped == before.is_data_slew_clamped
+      and after.is_clock_slew_clamped == before.is_clock_slew_clamped
+      and after.start.units == before.start.units - setup.units
+      and after.end.units == before.end.units + hold.units
+  }
+
+  if timing.with_margins(setup, hold) returns adjusted
+      and timing.worst_window(ranges) returns before
+      and adjusted.worst_window(ranges) returns after {
+    Ranges { data_slew, clock_slew, .. } = ranges
+    peak.shift_keeps_the_peak(
+      timing.tables.setup, setup, adjusted.tables.setup, data_slew, clock_slew, before.setup_slews,
+      after.setup_slews,
+    )
+    peak.shift_keeps_the_peak(
+      timing.tables.hold, hold, adjusted.tables.hold, data_slew, clock_slew, before.hold_slews,
+      after.hold_slews,
+    )
+    values_move_by_their_margins(timing, setup, hold, before.setup_slews)
+    values_move_by_their_margins(timing, setup, hold, before.hold_slews)
+  }
+}
+
 // A function that takes a closure is proved for the closures that it's given, so this gives one.
 pub fn load_from_map(library: Map<Pin, PinTables>, pin: Pin) -> PinTiming {
   claim if library.get(pin) is some(tables) and tables.is_sound() {

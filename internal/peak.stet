@@ -6,6 +6,7 @@ import ./axis { Range, Time, is_in }
 import ./grid { Patch, Slews, Table, comes_before }
 import ./polyline
 import ./section
+import ./shift
 
 must not panic
 

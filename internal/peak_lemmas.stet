@@ -1,4 +1,5 @@
-// Why it's enough to try the corners, and why a peak's rounded value is the largest too.
+// Why it's enough to try the corners, why a peak's rounded value is the largest too, and why a
+// margin doesn't move a peak.
 
 part of peak
 
@@ -15,6 +16,38 @@ pub proof fn rounded_peak_is_largest(
   claim grid.value_at(table, other) <= grid.value_at(table, best)
 
   rounding_keeps_order(grid.patch_at(table, other), grid.patch_at(table, best))
+}
+
+// Neither peak beats the other in its own table, and a shift doesn't change which of two wins.
+pub proof fn shift_keeps_the_peak(
+  before: Table,
+  amount: Time,
+  after: Table,
+  data_range: Range,
+  clock_range: Range,
+  old_peak: Slews,
+  new_peak: Slews,
+) {
+  require grid.is_well_formed(before), grid.is_well_formed(after)
+  require grid.is_shifted(before, amount, after)
+  require is_peak(before, data_range, clock_range, old_peak)
+  require is_peak(after, data_range, clock_range, new_peak)
+
+  claim new_peak == old_peak
+
+  shift_keeps_difference(before, amount, after, old_peak, new_peak)
+  prove not beats(before, new_peak, old_peak) and not beats(after, old_peak, new_peak)
+}
+
+proof fn shift_keeps_difference(before: Table, amount: Time, after: Table, a: Slews, b: Slews) {
+  require grid.is_well_formed(before), grid.is_well_formed(after)
+  require grid.is_shifted(before, amount, after)
+
+  claim scaled_difference(grid.patch_at(after, a), grid.patch_at(after, b))
+    == scaled_difference(grid.patch_at(before, a), grid.patch_at(before, b))
+
+  shift.exact_value_moves(before, amount, after, a)
+  shift.exact_value_moves(before, amount, after, b)
 }
 
 proof fn rounding_keeps_order(a: Patch, b: Patch) {
