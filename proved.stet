@@ -264,6 +264,27 @@ pub proof fn margins_keep_the_worst_slews_and_clamping(
   }
 }
 
+// This judges a refusal by the tables that the caller started from. A lemma would have to show that
+// the call returns, and the prover can't rule out that `big`'s recursion runs out of stack.
+pub fn margins_are_refused_exactly_when_needed(
+  timing: PinTiming,
+  setup: Time,
+  hold: Time,
+) -> PinTiming {
+  spec tables = timing.tables
+  spec entries_fit = grid.can_shift(tables.setup, setup) and grid.can_shift(tables.hold, hold)
+  spec margin = setup.units + hold.units
+
+  claim succeeds == (entries_fit and shift.has_room_for(margin, tables.setup, tables.hold))
+
+  // Margins that don't narrow the window are never refused for inverting it.
+  claim if entries_fit and margin >= 0 { succeeds }
+
+  proof shift.room_decides_inversion(tables.setup, setup, tables.hold, hold)
+  proof shift.widening_always_has_room(margin, tables.setup, tables.hold)
+  timing.with_margins(setup, hold)
+}
+
 // A function that takes a closure is proved for the closures that it's given, so this gives one.
 pub fn load_from_map(library: Map<Pin, PinTables>, pin: Pin) -> PinTiming {
   claim if library.get(pin) is some(tables) and tables.is_sound() {

@@ -378,6 +378,17 @@ pub fn PinTiming.with_margins(self, setup: Time, hold: Time) -> PinTiming fails 
       and grid.is_shifted(@tables.hold, hold, result.tables.hold)
   }
 
+  claim if fails {
+    fails MarginsRefused(refused) and refused.pin == @pin and match refused.problem {
+      :setup_out_of_range => not grid.can_shift(@tables.setup, setup)
+      :hold_out_of_range =>
+        grid.can_shift(@tables.setup, setup) and not grid.can_shift(@tables.hold, hold)
+      :ends_before_start(slews) => grid.shifted(@tables.setup, setup) is some(new_setup)
+        and grid.shifted(@tables.hold, hold) is some(new_hold)
+        and inversion.is_first_inverted(new_setup, new_hold, slews)
+    }
+  }
+
   claim terminates
 
   tables = PinTables {

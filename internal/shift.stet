@@ -2,6 +2,7 @@
 import ./axis { Position, Time }
 import ./bilinear { Corners }
 import ./grid { Slews, Table }
+import ./inversion
 
 pub proof fn exact_value_moves(before: Table, amount: Time, after: Table, slews: Slews) {
   require grid.is_well_formed(before), grid.is_well_formed(after)
@@ -33,4 +34,60 @@ pub proof fn value_moves(before: Table, amount: Time, after: Table, slews: Slews
   claim grid.value_at(after, slews).units == grid.value_at(before, slews).units + amount.units
 
   exact_value_moves(before, amount, after, slews)
+}
+
+// True if the exact setup + hold at these slews, plus `margin` femtoseconds, is below zero.
+spec fn is_inverted_with(margin: Int, setup: Table, hold: Table, slews: Slews) -> Bool {
+  require grid.is_well_formed(setup), grid.is_well_formed(hold)
+
+  a = grid.patch_at(setup, slews)
+  b = grid.patch_at(hold, slews)
+  sum = a.numerator() * b.denominator() + b.numerator() * a.denominator()
+  sum + margin * (a.denominator() * b.denominator()) < 0
+}
+
+pub spec fn has_room_for(margin: Int, setup: Table, hold: Table) -> Bool {
+  require grid.is_well_formed(setup), grid.is_well_formed(hold)
+
+  every slews: Slews { not is_inverted_with(margin, setup, hold, slews) }
+}
+
+pub proof fn room_decides_inversion(
+  setup: Table,
+  setup_margin: Time,
+  hold: Table,
+  hold_margin: Time,
+) {
+  require grid.is_well_formed(setup), grid.is_well_formed(hold)
+
+  spec margin = setup_margin.units + hold_margin.units
+
+  claim if grid.shifted(setup, setup_margin) is some(new_setup)
+      and grid.shifted(hold, hold_margin) is some(new_hold) {
+    inversion.is_never_inverted(new_setup, new_hold) == has_room_for(margin, setup, hold)
+  }
+
+  if grid.shifted(setup, setup_margin) is some(new_setup)
+      and grid.shifted(hold, hold_margin) is some(new_hold) {
+    prove every slews: Slews {
+      inversion.is_inverted(new_setup, new_hold, slews)
+        == is_inverted_with(margin, setup, hold, slews)
+    } by {
+      exact_value_moves(setup, setup_margin, new_setup, slews)
+      exact_value_moves(hold, hold_margin, new_hold, slews)
+    }
+  }
+}
+
+pub proof fn widening_always_has_room(margin: Int, setup: Table, hold: Table) {
+  require grid.is_well_formed(setup), grid.is_well_formed(hold)
+  require inversion.is_never_inverted(setup, hold)
+
+  claim if margin >= 0 { has_room_for(margin, setup, hold) }
+
+  prove every slews: Slews {
+    if margin >= 0 { not is_inverted_with(margin, setup, hold, slews) }
+  } by {
+    prove not inversion.is_inverted(setup, hold, slews)
+  }
 }
