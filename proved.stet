@@ -206,28 +206,6 @@ pub proof fn margin_moves_only_its_own_end(
       not fits(before.start.units - setup.units) or not fits(before.end.units + hold.units)
     }
   }
-
-  values_move_by_their_margins(timing, setup, hold, slews)
-}
-
-// This also covers an edge at which only the new pin's window fits in a Time.
-pub proof fn values_move_by_their_margins(
-  timing: PinTiming,
-  setup: Time,
-  hold: Time,
-  slews: Slews,
-) {
-  claim if timing.with_margins(setup, hold) returns adjusted {
-    grid.value_at(adjusted.tables.setup, slews).units
-        == grid.value_at(timing.tables.setup, slews).units + setup.units
-      and grid.value_at(adjusted.tables.hold, slews).units
-        == grid.value_at(timing.tables.hold, slews).units + hold.units
-  }
-
-  if timing.with_margins(setup, hold) returns adjusted {
-    shift.value_moves(timing.tables.setup, setup, adjusted.tables.setup, slews)
-    shift.value_moves(timing.tables.hold, hold, adjusted.tables.hold, slews)
-  }
 }
 
 pub proof fn margins_keep_the_worst_slews_and_clamping(
@@ -259,8 +237,6 @@ pub proof fn margins_keep_the_worst_slews_and_clamping(
       timing.tables.hold, hold, adjusted.tables.hold, data_slew, clock_slew, before.hold_slews,
       after.hold_slews,
     )
-    values_move_by_their_margins(timing, setup, hold, before.setup_slews)
-    values_move_by_their_margins(timing, setup, hold, before.hold_slews)
   }
 }
 

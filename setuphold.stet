@@ -10,6 +10,7 @@ import ./internal/axis
 import ./internal/grid
 import ./internal/inversion
 import ./internal/peak
+import ./internal/shift
 
 must not panic
 
@@ -376,6 +377,18 @@ pub fn PinTiming.with_margins(self, setup: Time, hold: Time) -> PinTiming fails 
     result.pin == @pin
       and grid.is_shifted(@tables.setup, setup, result.tables.setup)
       and grid.is_shifted(@tables.hold, hold, result.tables.hold)
+  }
+
+  claim every slews: Slews {
+    if succeeds {
+      grid.value_at(result.tables.setup, slews).units
+          == grid.value_at(@tables.setup, slews).units + setup.units
+        and grid.value_at(result.tables.hold, slews).units
+          == grid.value_at(@tables.hold, slews).units + hold.units
+    }
+  } by {
+    shift.value_moves(@tables.setup, setup, result.tables.setup, slews)
+    shift.value_moves(@tables.hold, hold, result.tables.hold, slews)
   }
 
   claim if fails {

@@ -12,8 +12,8 @@ stet new . tool empty > /dev/null
 stet add "$package" chip/setuphold > /dev/null
 cat > src/main.stet <<'END'
 import chip/setuphold {
-  Check, OutOfRange, Pin, PinTables, PinTiming, Range, Ranges, Refused, Rejected, Slews, Time,
-  Window, WorstWindow,
+  Check, MarginsRefused, OutOfRange, Pin, PinTables, PinTiming, Range, Ranges, Refused, Rejected,
+  Slews, Time, Window, WorstWindow,
 }
 
 must not panic
@@ -66,6 +66,25 @@ pub fn check_of(timing: PinTiming, ranges: Ranges, settles: Time, next_change: T
   timing.check(ranges, settles, next_change)
 }
 
+pub fn margins_on(timing: PinTiming, setup: Time, hold: Time) -> PinTiming {
+  claim if succeeds {
+    result.pin == timing.pin and result.tables.is_sound()
+  } else {
+    fails MarginsRefused(refused) and refused.pin == timing.pin
+  }
+
+  timing.with_margins(setup, hold)
+}
+
+pub fn windows_of(timing: PinTiming, setup: Time, hold: Time, slews: Slews) -> (Window, Window) {
+  claim if succeeds {
+    result.1.start.units == result.0.start.units - setup.units
+      and result.1.end.units == result.0.end.units + hold.units
+  }
+
+  (timing.window(slews, edge: 0), timing.with_margins(setup, hold).window(slews, edge: 0))
+}
+
 fn main() {
   timing = timing_of(Map(), Pin { cell: "DFF_X1", name: "D" })
   _ = window_of(timing, Slews { data: 0, clock: 0 }, edge: 0)
@@ -74,6 +93,8 @@ fn main() {
   ranges = Ranges { data_slew: range, clock_slew: range, edge: range }
   _ = worst_window_of(timing, ranges)
   _ = check_of(timing, ranges, settles: 0, next_change: 1)
+  _ = margins_on(timing, setup: 1, hold: 0)
+  _ = windows_of(timing, setup: 1, hold: 0, slews: Slews { data: 0, clock: 0 })
 }
 END
 
