@@ -1,9 +1,10 @@
-// Runs checks on large tables, in an optimized build.
-import setuphold { Pin, PinTables, PinTiming, Range, Ranges, Slews, Table, Time }
+// Runs checks and adds margins on large tables, in an optimized build.
+import setuphold { Pin, PinTables, PinTiming, Range, Ranges, Slews, Table, Time, Window }
 
 const pin = Pin { cell: "DFF_X1", name: "D" }
 
 data WrongAnswer { setup_slews: Slews }
+data WrongWindow { window: Window }
 data TooSlow { checks_done: Int }
 
 // The axes have a point at each whole nanosecond. Every entry is 0, apart from a 1 in the middle.
@@ -36,9 +37,24 @@ fn expect_narrow_checks_are_quick(timing: PinTiming, peak: Slews) {
   }
 }
 
+// The margins add up to 0, so the window is closed at nearly every corner. That's the slowest case,
+// since each of those is tested exactly.
+fn expect_margins(timing: PinTiming, peak: Slews) {
+  window = timing.with_margins(setup: 0.25, hold: -0.25).window(peak, edge: 0)
+  if window.start != -1.25 or window.end != 0.75 { fail WrongWindow { window } }
+}
+
 fn main() {
   every_time = Range { low: Time.units(Int.min_value()), high: Time.units(Int.max_value()) }
-  expect_peak(timing_of(1000, 1000), every_time, Slews { data: 500, clock: 500 })
-  expect_narrow_checks_are_quick(timing_of(1_000_000, 1), Slews { data: 500_000, clock: 499_999.5 })
-  expect_narrow_checks_are_quick(timing_of(1, 1_000_000), Slews { data: 499_999.5, clock: 500_000 })
+  square = timing_of(1000, 1000)
+  expect_peak(square, every_time, Slews { data: 500, clock: 500 })
+  expect_margins(square, Slews { data: 500, clock: 500 })
+
+  tall = timing_of(1_000_000, 1)
+  expect_narrow_checks_are_quick(tall, Slews { data: 500_000, clock: 499_999.5 })
+  expect_margins(tall, Slews { data: 500_000, clock: 0 })
+
+  wide = timing_of(1, 1_000_000)
+  expect_narrow_checks_are_quick(wide, Slews { data: 499_999.5, clock: 500_000 })
+  expect_margins(wide, Slews { data: 0, clock: 500_000 })
 }
