@@ -1,6 +1,6 @@
 # setuphold
 
-A Stet package that computes the window around a clock edge in which a flip-flop's data must be stable. You supply a lookup for a pin's setup and hold tables, each indexed by data slew and clock slew. The package interpolates both bilinearly, clamps a slew that's beyond an axis to that axis's end, and returns the window from edge − setup to edge + hold. Given ranges of slew and clock arrival, it also finds the worst window, and checks your data against it.
+A Stet package that computes the window around a clock edge in which a flip-flop's data must be stable. You supply a lookup for a pin's setup and hold tables, each indexed by data slew and clock slew. The package interpolates both bilinearly, clamps a slew that's beyond an axis to that axis's end, and returns the window from edge − setup to edge + hold. Given ranges of slew and clock arrival, it also finds the worst window, and checks your data against it. You can add setup and hold margins to a pin without loading it again.
 
 Add it to your program with `stet add PATH/TO/THIS/FOLDER chip/setuphold`. Your first `stet prove` or `stet release` proves some of the package's claims again, which takes about 15 seconds.
 
@@ -34,6 +34,11 @@ fn main() {
   Console.print("{check.window.start} to {check.window.end} ns")  // 9.747500 to 10.055000 ns
   Console.print("slacks {check.setup_slack}, {check.hold_slack}")  // slacks -0.052500, 0.045000
   Console.print("violated: {check.violated.name}")  // violated: setup
+
+  // This is a new pin, and `timing` stays as it was.
+  aged = timing.with_margins(setup: 0.02, hold: -0.005)
+  moved = aged.window(Slews { data: 0.2, clock: 0.4 }, edge: 10)
+  Console.print("{moved.start} to {moved.end} ns")  // 9.855000 to 10.030000 ns
 }
 ```
 
@@ -46,6 +51,7 @@ demo/main.stet is a longer example, with a negative setup and a pin that's rejec
 | `timing.window(slews, edge)` | Returns a `Window { start, end, setup, hold }`. It fails with `OutOfRange` only if an end is beyond what a `Time` can hold. |
 | `timing.worst_window(ranges)` | Returns the `WorstWindow` over all slews and edges in your ranges. It fails with `Refused { pin, reason }`. |
 | `timing.check(ranges, settles, next_change)` | Returns a `Check { window, setup_slack, hold_slack, violated }`. It fails with `Refused` too. |
+| `timing.with_margins(setup, hold)` | Returns a new `PinTiming` for the same pin, with those margins added. It fails with `MarginsRefused { pin, problem }`. |
 
 Load each pin once, and keep its `PinTiming`. With 7 × 7 tables, a load takes about 10 to 100 µs, and a window about 0.15 µs. A load tries every data slew of either table with every clock slew of either. So a 4,000 × 1 setup table with a 1 × 4,000 hold table takes 2 to 7 seconds.
 
@@ -82,8 +88,21 @@ For a check, `settles` is the latest time at which your data settles, and `next_
 
 A query's time grows with the number of table entries that your ranges cover, and not with their width. With 7 × 7 tables, it takes from about 1 µs, for ranges of no width, to 15 to 45 µs for ones that cover every entry.
 
+## Margins
+A positive margin moves its own end of every window outward, and a negative one moves it inward. The new pin answers every call above, and reports the same worst slews and clamping as the old one. Its `tables` have the margins added to each entry, so any further margins add up. Your lookup isn't called again.
+
+A refusal's `problem` is the first of these that applies.
+
+| Problem | When |
+|-|-|
+| `setup_out_of_range` | An entry of the setup table plus its margin is beyond what a `Time` can hold. |
+| `hold_out_of_range` | The same, for the hold table. |
+| `ends_before_start(slews)` | With the margins, the exact setup + hold would be negative at those slews, so `load` would reject such tables too. This only happens if the two margins add up to less than zero. |
+
+Adding margins copies the tables and checks their sum again, so it takes about as long as a load. Queries on the new pin do no extra work.
+
 ## What's proved
-For all tables, slews, edges and ranges:
+For all tables, slews, edges, ranges and margins:
 - Setup and hold are the exact bilinear values, rounded up to the femtosecond. A query on a table's grid gives that entry.
 - Each lies between the smallest and largest of the four entries around the query.
 - A query beyond an axis gives the same value as one at that axis's end.
@@ -95,13 +114,16 @@ For all tables, slews, edges and ranges:
 - Its slews are in your ranges, and are where the exact values are largest, with ties and clamping reported as above.
 - A check has that worst window, and the slacks and violations above. Unless it's refused, it passes exactly when your data is stable through every one of those windows.
 - A worst window is refused exactly when a range is reversed, or one of those windows doesn't fit in a `Time`. A check is refused exactly when its worst window is, or a slack doesn't fit. The refusal has your pin and the right reason.
-- The package's own code never panics. `window`, `worst_window` and `check` always end, and so does `load` if your lookup does.
+- Margins give a pin with the same cell and name. At any slews, its setup and hold are the old pin's plus their margins. So each end of a window moves by exactly its own margin, unless a `Time` can't hold the result.
+- Where neither pin's worst window is refused, its ends move in the same way, and its slews and clamping are the same. All that's proved above of windows and checks holds for the new pin too.
+- Margins are refused exactly when an entry plus its margin doesn't fit in a `Time`, or the exact setup + hold plus both margins is negative at some slews. The refusal has your pin and the first problem.
+- The package's own code never panics. `window`, `worst_window`, `check` and `with_margins` always end, and so does `load` if your lookup does.
 
 **Where the proofs stop.** A function that takes a closure is only proved for the closures that it's given. So proved.stet gives `load` a lookup in a Map, and one that may return anything or fail, with a failure type of its own. Nothing is proved about your lookup's code. The proofs rely on the claims of Stet's `big` and standard libraries, and don't cover running out of memory.
 
 ## What's checked in other ways
-- **The compiler** refuses a lookup that changes your library, except in a web page, and code that builds or edits a `PinTiming` without `load`. test/misuse.sh checks that it still does, and that a lookup which only reads is accepted. The compiler also checks that interpolating a value never allocates.
-- **Only tested:** the wording of messages, including the pin's name in them; that a `PinTiming` doesn't see later changes to the library; and that a program which imports the package can be proved and released. For that, test/readme.sh releases and runs the example above, and test/importer.sh proves a caller that relies on all four calls, each in a new project. The package is also compared with a slow model on 2,000 random pairs of small tables, and so are the queries over ranges, where the model tries every femtosecond. How a query's time grows is only tested too: test/large.stet runs the widest ranges on a million entries, and 100,000 narrow checks on an axis of a million points.
-- **Measured by hand:** the times for a load, a window and a check. No test checks them.
+- **The compiler** refuses a lookup that changes your library, except in a web page, and code that builds or edits a `PinTiming` by hand. test/misuse.sh checks that it still does, and that a lookup which only reads is accepted. The compiler also checks that interpolating a value never allocates, and that `with_margins` only reads the old pin. A `PinTiming` doesn't keep your lookup, so nothing can call it again.
+- **Only tested:** the wording of messages, including the pin's name in them; that a `PinTiming` doesn't see later changes to the library; and that a program which imports the package can be proved and released. For that, test/readme.sh releases and runs the example above, and test/importer.sh proves a caller that relies on all five calls, each in a new project. The package is also compared with a slow model on 2,000 random pairs of small tables, and so are the queries over ranges, where the model tries every femtosecond. Margins are compared with it on 1,000 pairs. How a query's time grows is only tested too: test/large.stet runs the widest ranges on a million entries, and 100,000 narrow checks on an axis of a million points. It adds margins to those tables too.
+- **Measured by hand:** the times for a load, a window, a check and margins. No test checks them.
 
 No rule is left to a check at run time. To run everything, use `stet prove --thorough` and then `stet test --thorough --scripts`.
