@@ -387,6 +387,7 @@ pub fn PinTiming.with_margins(self, setup: Time, hold: Time) -> PinTiming fails 
           == grid.value_at(@tables.hold, slews).units + hold.units
     }
   } by {
+    // Each table's entries all move by its margin, and so its values do too.
     shift.value_moves(@tables.setup, setup, result.tables.setup, slews)
     shift.value_moves(@tables.hold, hold, result.tables.hold, slews)
   }

@@ -36,7 +36,6 @@ pub proof fn shift_keeps_the_peak(
   claim new_peak == old_peak
 
   shift_keeps_difference(before, amount, after, old_peak, new_peak)
-  prove not beats(before, new_peak, old_peak) and not beats(after, old_peak, new_peak)
 }
 
 proof fn shift_keeps_difference(before: Table, amount: Time, after: Table, a: Slews, b: Slews) {

@@ -1,4 +1,5 @@
-// For proofs: adding an amount to every entry of a table adds it to the value at any slews.
+// For proofs: adding an amount to every entry of a table adds it to the value at any slews. So
+// the old tables say whether a pin has room for negative margins.
 import ./axis { Position, Time }
 import ./bilinear { Corners }
 import ./grid { Slews, Table }
@@ -84,10 +85,4 @@ pub proof fn widening_always_has_room(margin: Int, setup: Table, hold: Table) {
   require inversion.is_never_inverted(setup, hold)
 
   claim if margin >= 0 { has_room_for(margin, setup, hold) }
-
-  prove every slews: Slews {
-    if margin >= 0 { not is_inverted_with(margin, setup, hold, slews) }
-  } by {
-    prove not inversion.is_inverted(setup, hold, slews)
-  }
 }
