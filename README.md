@@ -108,18 +108,21 @@ For all tables, slews, edges, ranges and margins:
 - A query beyond an axis gives the same value as one at that axis's end.
 - The window runs from edge − setup to edge + hold, and never ends before it starts. It's refused exactly when an end doesn't fit in a `Time`, and the refusal has the pin and the edge that you asked about.
 - `load` calls the lookup once, for your pin. If the lookup fails, that failure is passed on, and if it returns none, the pin is rejected with `no_tables`.
-- Tables are accepted, and kept unchanged, exactly when their axes are non-empty and strictly increase, their values match the axes, and setup + hold isn't negative at any slews.
+- Tables are accepted, and kept unchanged, exactly when their axes are non-empty and strictly increase, their values match the axes, and setup + hold, before rounding, isn't negative at any slews.
 - A rejection has your pin and its first problem, in the order that NOTES.md gives, with the right axis, index, row, counts or slews.
-- The worst window contains every window for slews and an edge in your ranges. One of them starts where it starts, and one ends where it ends. Its setup and hold are the largest of theirs.
-- Its slews are in your ranges, and are where the exact values are largest, with ties and clamping reported as above.
-- A check has that worst window, and the slacks and violations above. Unless it's refused, it passes exactly when your data is stable through every one of those windows.
-- A worst window is refused exactly when a range is reversed, or one of those windows doesn't fit in a `Time`. A check is refused exactly when its worst window is, or a slack doesn't fit. The refusal has your pin and the right reason.
-- Margins give a pin with the same cell and name. At any slews, its setup and hold are the old pin's plus their margins. So each end of a window moves by exactly its own margin, unless a `Time` can't hold the result.
-- Where neither pin's worst window is refused, its ends move in the same way, and its slews and clamping are the same. All that's proved above of windows and checks holds for the new pin too.
+- The worst window contains every window for slews and an edge in your ranges. It starts at the earliest of their starts and ends at the latest of their ends, and its setup and hold are the largest of theirs.
+- The worst window's slews are in your ranges, and are where the exact values are largest. Ties and clamping are reported as "Worst windows and checks" says.
+- A check returns that worst window, with the right slacks and violations. Unless it's refused, it passes exactly when your data is stable through every window in your ranges.
+- A worst window is refused exactly when a range is reversed, or a window in your ranges doesn't fit in a `Time`. A check is refused exactly when its worst window is, or a slack doesn't fit. The refusal has your pin and the right reason.
+- Margins give a pin with the same cell and name. At any slews, its setup and hold are the old pin's plus their margins. So each end of a window moves by exactly its own margin, and the window is refused only if a `Time` can't hold the result.
+- If the old pin and the new one both give a worst window, each end differs by exactly its own margin, and the slews and clamping are the same. All that's proved above of windows and checks holds for the new pin too.
 - Margins are refused exactly when an entry plus its margin doesn't fit in a `Time`, or the exact setup + hold plus both margins is negative at some slews. The refusal has your pin and the first problem.
 - The package's own code never panics. `window`, `worst_window`, `check` and `with_margins` always end, and so does `load` if your lookup does.
 
-**Where the proofs stop.** A function that takes a closure is only proved for the closures that it's given. So proved.stet gives `load` a lookup in a Map, and one that may return anything or fail, with a failure type of its own. Nothing is proved about your lookup's code. The proofs rely on the claims of Stet's `big` and standard libraries, and don't cover running out of memory.
+**Where the proofs stop.**
+- Nothing is proved about your lookup's code. `load` is proved with two stand-ins for it, in proved.stet: one reads a Map, and the other may return anything or fail.
+- The proofs rely on the claims of Stet's `big` and standard libraries, and don't cover running out of memory or stack.
+- Every call but `window` uses `big`, which is recursive. So if your function makes one of those calls, a plain `claim never panics` on it stops your release. Write `claim never panics except ["deep recursion"]`, or use `must not panic`.
 
 ## What's checked in other ways
 - **The compiler** refuses a lookup that changes your library, except in a web page, and code that builds or edits a `PinTiming` by hand. test/misuse.sh checks that it still does, and that a lookup which only reads is accepted. The compiler also checks that interpolating a value never allocates, and that `with_margins` only reads the old pin. A `PinTiming` doesn't keep your lookup, so nothing can call it again.
