@@ -1,5 +1,22 @@
 # Reviews
 
+## 2027-01-07, a second look, at how callers use the package
+**No bug found.** The four items in the earlier review, below, are still open.
+
+### What was tried
+That review compared the answers with a model, so this one tried what's around them. Each was a caller in a new project.
+- **Real lookups,** from JSON files and from `shared_state`. A file that's cut short or is a folder gives the lookup's own failure, and a missing or unsound one is rejected with the pin named. Programs whose lookups may panic or recurse were released.
+- **Two ways to the same answer,** on libraries of up to 100,000 random pins, half of them full of ties. Swapping the axes, adding rows halfway between others and splitting a range all gave the same worst window. A check's slacks, used as margins, passed, and a femtosecond more failed on both sides. Loading the 100,000 pins from one Map took 1.8 s.
+- **Callers at the same time.** 100,000 margins and checks agreed across `parallel.map` and `cores.map`, and 1,000 across tasks. A server with `PinTables` in its stored type was released, and gave the right slack for each of 200 checks from eight callers.
+- **Forging a `PinTiming`,** by JSON or as a test's generated value. Both are refused.
+
+### For the owner to decide
+1. **A library that imports the package can't export its times, tables or windows to Python, Rust or Go.** With `export fn f(t: setuphold.Time) -> setuphold.Time { t }`, `stet release --lib python` fails with "has Time, which isn't pub, or is in a private module". So do `Slews`, `Ranges`, `PinTables`, `Window` and `Rejected`. `Pin` can be exported, and releases for C and JavaScript pass. The caller has to declare its own types and convert them. NOTES.md's rule 7 says that the package never stops a release, but nothing promises other languages, so this isn't counted as a bug.
+2. **A lookup can't read from Postgres or over HTTP.** One that calls `db.one` with a `select`, or `web.get_json`, doesn't compile (`effect-not-allowed`). README.md only says that of a lookup which edits or writes. The caller has to fetch the tables first, and pass `_ => tables`.
+3. **README.md's `Time.from_float(x, :ceiling)` isn't the safe direction for every time.** Take the ticket's DFF_X1/D and case 4's ranges, whose worst window is 9.78 to 10.0675. A next change at 10.0674999 is rounded up and passes, though it's inside the window. Data that settles at the float `9.38 + 0.4` becomes 9.780001, and violates setup. Neither is off by more than a femtosecond.
+4. **There's no stated way to check only hold.** On that pin, the smallest time as `settles` gets "worst window or slack is beyond the range of a Time", as NOTES.md says it will. The caller has to make up a less extreme time.
+5. **Two smaller things don't compile.** A record that holds a `Pin` or a `Refused` can't be `Json`, and the caller can't add the line that the compiler asks for. And if a lookup can fail with `Rejected`, as one that loads another pin can, `catch Rejected(e)` on that `load` is refused until the call is moved into a function of its own.
+
 ## 2027-01-07, after margins were added
 **No bug found.**
 
