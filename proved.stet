@@ -1,8 +1,10 @@
 // SPEC.md's and NOTES.md's rules, as laws. This file is only here for its proofs.
-// `PinTiming.window` claims that its setup and hold are `grid.value_at`'s, so the laws about that
-// function hold for every window.
+// `PinTiming.window` claims that its setup and hold are `grid_math.value_at`'s, so the laws about
+// that function hold for every window.
 import ./internal/axis { Time }
+import ./internal/axis_math
 import ./internal/grid { Slews, Table }
+import ./internal/grid_math
 import ./internal/inversion
 import ./internal/peak
 import ./internal/shift
@@ -10,33 +12,35 @@ import ./setuphold { Pin, PinTables, PinTiming, Ranges, Rejected, fits }
 
 // Each of the four entries around the query is weighted by the area of the opposite rectangle.
 pub proof fn value_is_bilinear_and_rounded_up(table: Table, slews: Slews) {
-  require grid.is_well_formed(table)
+  require grid_math.is_well_formed(table)
 
-  spec row = axis.locate(table.data_slews, slews.data)
-  spec column = axis.locate(table.clock_slews, slews.clock)
+  spec row = axis_math.locate(table.data_slews, slews.data)
+  spec column = axis_math.locate(table.clock_slews, slews.clock)
   spec area = row.span * column.span
   spec sum = table.values[row.low][column.low].units * (row.span - row.offset)
       * (column.span - column.offset)
     + table.values[row.low][column.high].units * (row.span - row.offset) * column.offset
     + table.values[row.high][column.low].units * row.offset * (column.span - column.offset)
     + table.values[row.high][column.high].units * row.offset * column.offset
-  spec value = grid.value_at(table, slews).units
+  spec value = grid_math.value_at(table, slews).units
 
   claim (value - 1) * area < sum <= value * area
 
   // `is_sound` judges setup + hold by this fraction, so it has to be the exact value too.
-  spec patch = grid.patch_at(table, slews)
+  spec patch = grid_math.patch_at(table, slews)
 
   claim patch.numerator() == sum and patch.denominator() == area
 }
 
-// This doesn't go by `axis.locate`, as the laws around it do.
+// This doesn't go by `axis_math.locate`, as the laws around it do.
 pub proof fn value_on_the_grid_is_that_entry(table: Table, row: Size, column: Size) {
-  require grid.is_well_formed(table), row < table.data_slews.size, column < table.clock_slews.size
+  require grid_math.is_well_formed(table),
+    row < table.data_slews.size,
+    column < table.clock_slews.size
 
   spec slews = Slews { data: table.data_slews[row], clock: table.clock_slews[column] }
 
-  claim grid.value_at(table, slews) == table.values[row][column]
+  claim grid_math.value_at(table, slews) == table.values[row][column]
 
   // The offset is 0 along both axes, so the other three entries have no weight.
   point_is_located_at_itself(table.data_slews, row)
@@ -44,53 +48,55 @@ pub proof fn value_on_the_grid_is_that_entry(table: Table, row: Size, column: Si
 }
 
 proof fn point_is_located_at_itself(points: [Time], index: Size) {
-  require axis.is_axis(points), index < points.size
+  require axis_math.is_axis(points), index < points.size
 
-  spec at = axis.locate(points, points[index])
+  spec at = axis_math.locate(points, points[index])
 
   claim at.low == index and at.offset == 0
 }
 
 pub proof fn value_is_between_the_entries_around_it(table: Table, slews: Slews) {
-  require grid.is_well_formed(table)
+  require grid_math.is_well_formed(table)
 
-  spec row = axis.locate(table.data_slews, slews.data)
-  spec column = axis.locate(table.clock_slews, slews.clock)
+  spec row = axis_math.locate(table.data_slews, slews.data)
+  spec column = axis_math.locate(table.clock_slews, slews.clock)
   spec a = table.values[row.low][column.low]
   spec b = table.values[row.low][column.high]
   spec c = table.values[row.high][column.low]
   spec d = table.values[row.high][column.high]
 
-  claim min(min(a, b), min(c, d)) <= grid.value_at(table, slews) <= max(max(a, b), max(c, d))
+  claim min(min(a, b), min(c, d)) <= grid_math.value_at(table, slews) <= max(max(a, b), max(c, d))
 }
 
 pub proof fn data_slew_is_clamped(table: Table, slews: Slews) {
-  require grid.is_well_formed(table)
+  require grid_math.is_well_formed(table)
 
   spec first = table.data_slews[0]
   spec last = table.data_slews[table.data_slews.size - 1]
-  spec value = grid.value_at(table, slews)
+  spec value = grid_math.value_at(table, slews)
 
   claim if slews.data < first {
-    value == grid.value_at(table, Slews { ..slews, data: first })
+    value == grid_math.value_at(table, Slews { ..slews, data: first })
   }
 
-  claim if slews.data > last { value == grid.value_at(table, Slews { ..slews, data: last }) }
+  claim if slews.data > last {
+    value == grid_math.value_at(table, Slews { ..slews, data: last })
+  }
 }
 
 pub proof fn clock_slew_is_clamped(table: Table, slews: Slews) {
-  require grid.is_well_formed(table)
+  require grid_math.is_well_formed(table)
 
   spec first = table.clock_slews[0]
   spec last = table.clock_slews[table.clock_slews.size - 1]
-  spec value = grid.value_at(table, slews)
+  spec value = grid_math.value_at(table, slews)
 
   claim if slews.clock < first {
-    value == grid.value_at(table, Slews { ..slews, clock: first })
+    value == grid_math.value_at(table, Slews { ..slews, clock: first })
   }
 
   claim if slews.clock > last {
-    value == grid.value_at(table, Slews { ..slews, clock: last })
+    value == grid_math.value_at(table, Slews { ..slews, clock: last })
   }
 }
 
@@ -248,7 +254,8 @@ pub fn margins_are_refused_exactly_when_needed(
   hold: Time,
 ) -> PinTiming {
   spec tables = timing.tables
-  spec entries_fit = grid.can_shift(tables.setup, setup) and grid.can_shift(tables.hold, hold)
+  spec entries_fit =
+    grid_math.can_shift(tables.setup, setup) and grid_math.can_shift(tables.hold, hold)
   spec margin = setup.units + hold.units
 
   claim succeeds == (entries_fit and shift.has_room_for(margin, tables.setup, tables.hold))

@@ -7,7 +7,9 @@
 pub module
 
 import ./internal/axis
+import ./internal/axis_math
 import ./internal/grid
+import ./internal/grid_math
 import ./internal/inversion
 import ./internal/peak
 import ./internal/shift
@@ -35,8 +37,8 @@ pub data PinTables { setup: Table, hold: Table }
 // True if both tables have strictly increasing axes and values to match, and there are no slews at
 // which the exact setup + hold is below zero.
 pub spec fn PinTables.is_sound(self) -> Bool {
-  grid.is_well_formed(@setup)
-    and grid.is_well_formed(@hold)
+  grid_math.is_well_formed(@setup)
+    and grid_math.is_well_formed(@hold)
     and inversion.is_never_inverted(@setup, @hold)
 }
 
@@ -51,10 +53,11 @@ pub type Problem =
 internal spec fn PinTables.has_first_problem(self, problem: Problem) -> Bool {
   match problem {
     :no_tables => false
-    :bad_setup_table(flaw) => grid.is_first_flaw(flaw, @setup)
-    :bad_hold_table(flaw) => grid.is_well_formed(@setup) and grid.is_first_flaw(flaw, @hold)
-    :ends_before_start(slews) => grid.is_well_formed(@setup)
-      and grid.is_well_formed(@hold)
+    :bad_setup_table(flaw) => grid_math.is_first_flaw(flaw, @setup)
+    :bad_hold_table(flaw) =>
+      grid_math.is_well_formed(@setup) and grid_math.is_first_flaw(flaw, @hold)
+    :ends_before_start(slews) => grid_math.is_well_formed(@setup)
+      and grid_math.is_well_formed(@hold)
       and inversion.is_first_inverted(@setup, @hold, slews)
   }
 }
@@ -117,16 +120,16 @@ fn PinTables.problem(self) -> Problem? {
   claim (result is none) == @is_sound()
   claim if result is some(problem) { @has_first_problem(problem) }
 
-  if grid.first_flaw(@setup) is some(flaw) { return :bad_setup_table(flaw) }
-  if grid.first_flaw(@hold) is some(flaw) { return :bad_hold_table(flaw) }
+  if grid_math.first_flaw(@setup) is some(flaw) { return :bad_setup_table(flaw) }
+  if grid_math.first_flaw(@hold) is some(flaw) { return :bad_hold_table(flaw) }
   :ends_before_start(try inversion.find(@setup, @hold))
 }
 
 // Returns the window from `edge - setup` to `edge + hold`. Each is interpolated bilinearly and
 // rounded up to a femtosecond, and a slew that's beyond an axis counts as that axis's end.
 pub fn PinTiming.window(self, slews: Slews, edge: Time) -> Window fails OutOfRange {
-  spec earliest = edge.units - grid.value_at(@tables.setup, slews).units
-  spec latest = edge.units + grid.value_at(@tables.hold, slews).units
+  spec earliest = edge.units - grid_math.value_at(@tables.setup, slews).units
+  spec latest = edge.units + grid_math.value_at(@tables.hold, slews).units
 
   claim fails
     == (min(earliest, latest) < Int.min_value() or max(earliest, latest) > Int.max_value())
@@ -135,8 +138,8 @@ pub fn PinTiming.window(self, slews: Slews, edge: Time) -> Window fails OutOfRan
   }
 
   claim if succeeds {
-    result.setup == grid.value_at(@tables.setup, slews)
-      and result.hold == grid.value_at(@tables.hold, slews)
+    result.setup == grid_math.value_at(@tables.setup, slews)
+      and result.hold == grid_math.value_at(@tables.hold, slews)
       and result.start.units == edge.units - result.setup.units
       and result.end.units == edge.units + result.hold.units
   }
@@ -145,8 +148,8 @@ pub fn PinTiming.window(self, slews: Slews, edge: Time) -> Window fails OutOfRan
   claim terminates
 
   proof inversion.rounded_sum_is_not_negative(@tables.setup, @tables.hold, slews)
-  setup = grid.value_at(@tables.setup, slews)
-  hold = grid.value_at(@tables.hold, slews)
+  setup = grid_math.value_at(@tables.setup, slews)
+  hold = grid_math.value_at(@tables.hold, slews)
   start = edge.checked_sub(setup) else fail OutOfRange { pin: @pin, edge }
   end = edge.checked_add(hold) else fail OutOfRange { pin: @pin, edge }
   Window { start, end, setup, hold }
@@ -163,9 +166,9 @@ pub spec fn Ranges.is_ordered(self) -> Bool {
 }
 
 pub spec fn Ranges.has(self, slews: Slews, edge: Time) -> Bool {
-  axis.is_in(slews.data, @data_slew)
-    and axis.is_in(slews.clock, @clock_slew)
-    and axis.is_in(edge, @edge)
+  axis_math.is_in(slews.data, @data_slew)
+    and axis_math.is_in(slews.clock, @clock_slew)
+    and axis_math.is_in(edge, @edge)
 }
 
 pub table RangeName | label: Str {
@@ -222,8 +225,8 @@ internal spec fn fits(femtoseconds: Int) -> Bool {
 
 // This doesn't call `window`, since an importer's proofs don't know that the call returns.
 spec fn PinTiming.window_fits(self, slews: Slews, edge: Time) -> Bool {
-  fits(edge.units - grid.value_at(@tables.setup, slews).units)
-    and fits(edge.units + grid.value_at(@tables.hold, slews).units)
+  fits(edge.units - grid_math.value_at(@tables.setup, slews).units)
+    and fits(edge.units + grid_math.value_at(@tables.hold, slews).units)
 }
 
 // True if `window` answers for all slews and edges in the ranges.
@@ -241,16 +244,16 @@ internal spec fn PinTables.has_worst_window(self, ranges: Ranges, worst: WorstWi
   Ranges { data_slew, clock_slew, edge } = ranges
   peak.is_peak(@setup, data_slew, clock_slew, worst.setup_slews)
     and peak.is_peak(@hold, data_slew, clock_slew, worst.hold_slews)
-    and worst.setup == grid.value_at(@setup, worst.setup_slews)
-    and worst.hold == grid.value_at(@hold, worst.hold_slews)
+    and worst.setup == grid_math.value_at(@setup, worst.setup_slews)
+    and worst.hold == grid_math.value_at(@hold, worst.hold_slews)
     and worst.start.units == edge.low.units - worst.setup.units
     and worst.end.units == edge.high.units + worst.hold.units
     and worst.is_data_slew_clamped
-      == (axis.reaches_beyond(data_slew, @setup.data_slews)
-        or axis.reaches_beyond(data_slew, @hold.data_slews))
+      == (axis_math.reaches_beyond(data_slew, @setup.data_slews)
+        or axis_math.reaches_beyond(data_slew, @hold.data_slews))
     and worst.is_clock_slew_clamped
-      == (axis.reaches_beyond(clock_slew, @setup.clock_slews)
-        or axis.reaches_beyond(clock_slew, @hold.clock_slews))
+      == (axis_math.reaches_beyond(clock_slew, @setup.clock_slews)
+        or axis_math.reaches_beyond(clock_slew, @hold.clock_slews))
 }
 
 // Returns the narrowest window that contains `window`'s answer for all slews and edges in the
@@ -280,8 +283,8 @@ pub fn PinTiming.worst_window(self, ranges: Ranges) -> WorstWindow fails Refused
     @window_fits(setup_slews, edge.low) and @window_fits(hold_slews, edge.high)
   }
 
-  setup = grid.value_at(@tables.setup, setup_slews)
-  hold = grid.value_at(@tables.hold, hold_slews)
+  setup = grid_math.value_at(@tables.setup, setup_slews)
+  hold = grid_math.value_at(@tables.hold, hold_slews)
   start = edge.low.checked_sub(setup) else fail @out_of_range()
   end = edge.high.checked_add(hold) else fail @out_of_range()
   WorstWindow {
@@ -291,10 +294,10 @@ pub fn PinTiming.worst_window(self, ranges: Ranges) -> WorstWindow fails Refused
     hold,
     setup_slews,
     hold_slews,
-    is_data_slew_clamped: axis.clamps(@tables.setup.data_slews, data_slew)
-      or axis.clamps(@tables.hold.data_slews, data_slew),
-    is_clock_slew_clamped: axis.clamps(@tables.setup.clock_slews, clock_slew)
-      or axis.clamps(@tables.hold.clock_slews, clock_slew),
+    is_data_slew_clamped: axis_math.clamps(@tables.setup.data_slews, data_slew)
+      or axis_math.clamps(@tables.hold.data_slews, data_slew),
+    is_clock_slew_clamped: axis_math.clamps(@tables.setup.clock_slews, clock_slew)
+      or axis_math.clamps(@tables.hold.clock_slews, clock_slew),
   }
 }
 
@@ -375,16 +378,16 @@ pub MarginsRefused is Shown {
 pub fn PinTiming.with_margins(self, setup: Time, hold: Time) -> PinTiming fails MarginsRefused {
   claim if succeeds {
     result.pin == @pin
-      and grid.is_shifted(@tables.setup, setup, result.tables.setup)
-      and grid.is_shifted(@tables.hold, hold, result.tables.hold)
+      and grid_math.is_shifted(@tables.setup, setup, result.tables.setup)
+      and grid_math.is_shifted(@tables.hold, hold, result.tables.hold)
   }
 
   claim every slews: Slews {
     if succeeds {
-      grid.value_at(result.tables.setup, slews).units
-          == grid.value_at(@tables.setup, slews).units + setup.units
-        and grid.value_at(result.tables.hold, slews).units
-          == grid.value_at(@tables.hold, slews).units + hold.units
+      grid_math.value_at(result.tables.setup, slews).units
+          == grid_math.value_at(@tables.setup, slews).units + setup.units
+        and grid_math.value_at(result.tables.hold, slews).units
+          == grid_math.value_at(@tables.hold, slews).units + hold.units
     }
   } by {
     // Each table's entries all move by its margin, and so its values do too.
@@ -394,11 +397,11 @@ pub fn PinTiming.with_margins(self, setup: Time, hold: Time) -> PinTiming fails 
 
   claim if fails {
     fails MarginsRefused(refused) and refused.pin == @pin and match refused.problem {
-      :setup_out_of_range => not grid.can_shift(@tables.setup, setup)
+      :setup_out_of_range => not grid_math.can_shift(@tables.setup, setup)
       :hold_out_of_range =>
-        grid.can_shift(@tables.setup, setup) and not grid.can_shift(@tables.hold, hold)
-      :ends_before_start(slews) => grid.shifted(@tables.setup, setup) is some(new_setup)
-        and grid.shifted(@tables.hold, hold) is some(new_hold)
+        grid_math.can_shift(@tables.setup, setup) and not grid_math.can_shift(@tables.hold, hold)
+      :ends_before_start(slews) => grid_math.shifted(@tables.setup, setup) is some(new_setup)
+        and grid_math.shifted(@tables.hold, hold) is some(new_hold)
         and inversion.is_first_inverted(new_setup, new_hold, slews)
     }
   }
@@ -406,8 +409,8 @@ pub fn PinTiming.with_margins(self, setup: Time, hold: Time) -> PinTiming fails 
   claim terminates
 
   tables = PinTables {
-    setup: grid.shifted(@tables.setup, setup) else fail @margins_refused(:setup_out_of_range),
-    hold: grid.shifted(@tables.hold, hold) else fail @margins_refused(:hold_out_of_range),
+    setup: grid_math.shifted(@tables.setup, setup) else fail @margins_refused(:setup_out_of_range),
+    hold: grid_math.shifted(@tables.hold, hold) else fail @margins_refused(:hold_out_of_range),
   }
 
   if inversion.find(tables.setup, tables.hold) is some(slews) {

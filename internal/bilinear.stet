@@ -1,5 +1,5 @@
 // Bilinear interpolation between four integers, with no overflow and only one rounding.
-import ./axis { Position }
+import ./axis_math { Position }
 
 must not panic
 

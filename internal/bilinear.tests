@@ -1,6 +1,6 @@
 import big
 
-fn at(offset: axis.Distance, span: axis.Distance) -> Position {
+fn at(offset: axis_math.Distance, span: axis_math.Distance) -> Position {
   Position { low: 0, high: 1, offset, span }
 }
 

@@ -3,7 +3,9 @@
 part inversion_lemmas
 
 import ./axis { Time }
-import ./grid { Patch, Slews, Table, comes_before }
+import ./axis_math
+import ./grid { Slews, Table }
+import ./grid_math { Patch, comes_before }
 import ./polyline
 import ./section
 
@@ -11,13 +13,13 @@ must not panic
 
 // True if setup + hold is below zero at these slews, before any rounding.
 pub spec fn is_inverted(setup: Table, hold: Table, slews: Slews) -> Bool {
-  require grid.is_well_formed(setup), grid.is_well_formed(hold)
+  require grid_math.is_well_formed(setup), grid_math.is_well_formed(hold)
 
-  sum_is_negative(grid.patch_at(setup, slews), grid.patch_at(hold, slews))
+  sum_is_negative(grid_math.patch_at(setup, slews), grid_math.patch_at(hold, slews))
 }
 
 pub spec fn is_never_inverted(setup: Table, hold: Table) -> Bool {
-  require grid.is_well_formed(setup), grid.is_well_formed(hold)
+  require grid_math.is_well_formed(setup), grid_math.is_well_formed(hold)
 
   every slews: Slews { not is_inverted(setup, hold, slews) }
 }
@@ -25,7 +27,7 @@ pub spec fn is_never_inverted(setup: Table, hold: Table) -> Bool {
 // True if the window is inverted at this corner, and at none with a smaller data slew, or with the
 // same one and a smaller clock slew.
 pub spec fn is_first_inverted(setup: Table, hold: Table, slews: Slews) -> Bool {
-  require grid.is_well_formed(setup), grid.is_well_formed(hold)
+  require grid_math.is_well_formed(setup), grid_math.is_well_formed(hold)
 
   is_corner(setup, hold, slews)
     and is_inverted(setup, hold, slews)
@@ -33,7 +35,7 @@ pub spec fn is_first_inverted(setup: Table, hold: Table, slews: Slews) -> Bool {
 }
 
 spec fn is_sound_before(setup: Table, hold: Table, slews: Slews) -> Bool {
-  require grid.is_well_formed(setup), grid.is_well_formed(hold)
+  require grid_math.is_well_formed(setup), grid_math.is_well_formed(hold)
 
   every other: Slews {
     if is_corner(setup, hold, other) and comes_before(other, slews) {
@@ -55,7 +57,7 @@ spec fn sum_is_negative(a: Patch, b: Patch) -> Bool {
 // The two tables' axes cut the plane into rectangles. In each, setup + hold is bilinear, and so is
 // smallest at a corner. That makes the corners the only slews to try.
 pub fn find(setup: Table, hold: Table) -> Slews? {
-  proved require grid.is_well_formed(setup), grid.is_well_formed(hold)
+  proved require grid_math.is_well_formed(setup), grid_math.is_well_formed(hold)
 
   claim if result is some(slews) { is_first_inverted(setup, hold, slews) }
   claim if result is none { is_never_inverted(setup, hold) }
@@ -75,7 +77,7 @@ pub fn find(setup: Table, hold: Table) -> Slews? {
       }
 
       slews = Slews { data, clock }
-      if adds_below_zero(grid.patch_at(setup, slews), grid.patch_at(hold, slews)) {
+      if adds_below_zero(grid_math.patch_at(setup, slews), grid_math.patch_at(hold, slews)) {
         proof earlier_corners_were_tried(setup, hold, data_slews, clock_slews, row, column)
         return slews
       }

@@ -13,12 +13,14 @@ proof fn rounded_sum_is_near(a: Int, a_unit: Int, a_up: Int, b: Int, b_unit: Int
 
 // Rounding up can't invert a window.
 pub proof fn rounded_sum_is_not_negative(setup: Table, hold: Table, slews: Slews) {
-  require grid.is_well_formed(setup), grid.is_well_formed(hold), is_never_inverted(setup, hold)
+  require grid_math.is_well_formed(setup),
+    grid_math.is_well_formed(hold),
+    is_never_inverted(setup, hold)
 
-  claim grid.value_at(setup, slews).units + grid.value_at(hold, slews).units >= 0
+  claim grid_math.value_at(setup, slews).units + grid_math.value_at(hold, slews).units >= 0
 
-  a = grid.patch_at(setup, slews)
-  b = grid.patch_at(hold, slews)
+  a = grid_math.patch_at(setup, slews)
+  b = grid_math.patch_at(hold, slews)
   rounded_sum_is_near(
     a.numerator(),
     a.denominator(),
@@ -32,7 +34,7 @@ pub proof fn rounded_sum_is_not_negative(setup: Table, hold: Table, slews: Slews
 // A sum that isn't negative at the corners isn't along the rows through them, and so it isn't along
 // any column.
 proof fn corners_are_enough(setup: Table, hold: Table, xs: [Time], ys: [Time], slews: Slews) {
-  require grid.is_well_formed(setup), grid.is_well_formed(hold)
+  require grid_math.is_well_formed(setup), grid_math.is_well_formed(hold)
   require every x in setup.data_slews { xs.has(x) }, every x in hold.data_slews { xs.has(x) }
   require every y in setup.clock_slews { ys.has(y) }, every y in hold.clock_slews { ys.has(y) }
   require every x in xs {
@@ -66,7 +68,7 @@ proof fn earlier_corners_were_tried(
   row: Size,
   column: Size,
 ) {
-  require grid.is_well_formed(setup), grid.is_well_formed(hold)
+  require grid_math.is_well_formed(setup), grid_math.is_well_formed(hold)
   require xs.is_sorted(), ys.is_sorted(), row < xs.size, column < ys.size
   require every x in setup.data_slews { xs.has(x) }, every x in hold.data_slews { xs.has(x) }
   require every y in setup.clock_slews { ys.has(y) }, every y in hold.clock_slews { ys.has(y) }
@@ -95,7 +97,7 @@ proof fn earlier_corners_were_tried(
 }
 
 proof fn holds_along_row(setup: Table, hold: Table, slews: Slews) {
-  require grid.is_well_formed(setup), grid.is_well_formed(hold)
+  require grid_math.is_well_formed(setup), grid_math.is_well_formed(hold)
   require every clock in setup.clock_slews {
     not is_inverted(setup, hold, Slews { data: slews.data, clock })
   }
@@ -106,8 +108,8 @@ proof fn holds_along_row(setup: Table, hold: Table, slews: Slews) {
 
   claim not is_inverted(setup, hold, slews)
 
-  a = axis.locate(setup.data_slews, slews.data)
-  b = axis.locate(hold.data_slews, slews.data)
+  a = axis_math.locate(setup.data_slews, slews.data)
+  b = axis_math.locate(hold.data_slews, slews.data)
   f = section.row_at(setup, a, b.span)
   g = section.row_at(hold, b, a.span)
   prove every clock: Time {
@@ -122,7 +124,7 @@ proof fn holds_along_row(setup: Table, hold: Table, slews: Slews) {
 }
 
 proof fn holds_along_column(setup: Table, hold: Table, slews: Slews) {
-  require grid.is_well_formed(setup), grid.is_well_formed(hold)
+  require grid_math.is_well_formed(setup), grid_math.is_well_formed(hold)
   require every data in setup.data_slews {
     not is_inverted(setup, hold, Slews { data, clock: slews.clock })
   }
@@ -133,8 +135,8 @@ proof fn holds_along_column(setup: Table, hold: Table, slews: Slews) {
 
   claim not is_inverted(setup, hold, slews)
 
-  a = axis.locate(setup.clock_slews, slews.clock)
-  b = axis.locate(hold.clock_slews, slews.clock)
+  a = axis_math.locate(setup.clock_slews, slews.clock)
+  b = axis_math.locate(hold.clock_slews, slews.clock)
   f = section.column_at(setup, a, b.span)
   g = section.column_at(hold, b, a.span)
   prove every data: Time {

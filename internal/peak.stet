@@ -2,8 +2,10 @@
 
 part peak_lemmas
 
-import ./axis { Range, Time, is_in }
-import ./grid { Patch, Slews, Table, comes_before }
+import ./axis { Range, Time }
+import ./axis_math { is_in }
+import ./grid { Slews, Table }
+import ./grid_math { Patch, comes_before }
 import ./polyline
 import ./section
 import ./shift
@@ -12,7 +14,7 @@ must not panic
 
 // True if these slews are in the ranges, and no others there beat them.
 pub spec fn is_peak(table: Table, data_range: Range, clock_range: Range, slews: Slews) -> Bool {
-  require grid.is_well_formed(table)
+  require grid_math.is_well_formed(table)
 
   is_in(slews.data, data_range) and is_in(slews.clock, clock_range) and every other: Slews {
     if is_in(other.data, data_range) and is_in(other.clock, clock_range) {
@@ -23,9 +25,9 @@ pub spec fn is_peak(table: Table, data_range: Range, clock_range: Range, slews: 
 
 // True if the exact value is larger at `a` than at `b`, or it's the same and `a` comes first.
 spec fn beats(table: Table, a: Slews, b: Slews) -> Bool {
-  require grid.is_well_formed(table)
+  require grid_math.is_well_formed(table)
 
-  lead = scaled_difference(grid.patch_at(table, a), grid.patch_at(table, b))
+  lead = scaled_difference(grid_math.patch_at(table, a), grid_math.patch_at(table, b))
   lead > 0 or (lead == 0 and comes_before(a, b))
 }
 
@@ -41,7 +43,7 @@ spec fn is_cut(slew: Time, points: [Time], range: Range) -> Bool {
 // The table's axes cut the ranges into rectangles. In each, the value is bilinear, and so is
 // largest at a corner. That makes the corners the only slews to try.
 pub fn find(table: Table, data_range: Range, clock_range: Range) -> Slews {
-  proved require grid.is_well_formed(table)
+  proved require grid_math.is_well_formed(table)
   proved require data_range.low <= data_range.high, clock_range.low <= clock_range.high
 
   claim is_peak(table, data_range, clock_range, result)
@@ -49,9 +51,9 @@ pub fn find(table: Table, data_range: Range, clock_range: Range) -> Slews {
   data_slews = cuts(table.data_slews, data_range)
   clock_slews = cuts(table.clock_slews, clock_range)
   var best = Slews { data: data_range.low, clock: clock_range.low }
-  var best_patch = grid.patch_at(table, best)
+  var best_patch = grid_math.patch_at(table, best)
   for row, data in data_slews {
-    invariant best_patch == grid.patch_at(table, best)
+    invariant best_patch == grid_math.patch_at(table, best)
     invariant is_in(best.data, data_range) and is_in(best.clock, clock_range)
     invariant (row == 0 and best == Slews { data: data_range.low, clock: clock_range.low })
       or (row > 0 and best.data <= data_slews[row - 1])
@@ -62,7 +64,7 @@ pub fn find(table: Table, data_range: Range, clock_range: Range) -> Slews {
     }
 
     for column, clock in clock_slews {
-      invariant best_patch == grid.patch_at(table, best)
+      invariant best_patch == grid_math.patch_at(table, best)
       invariant is_in(best.data, data_range) and is_in(best.clock, clock_range)
       invariant best.data < data
         or (best.data == data and best.clock <= clock_slews[max(column - 1, 0)])
@@ -77,7 +79,7 @@ pub fn find(table: Table, data_range: Range, clock_range: Range) -> Slews {
 
       // The corners come in order, so a tie stays with the smaller slews.
       slews = Slews { data, clock }
-      patch = grid.patch_at(table, slews)
+      patch = grid_math.patch_at(table, slews)
       if exceeds(patch, best_patch) {
         proof winner_takes_over(table, slews, best)
         best = slews
@@ -93,9 +95,9 @@ pub fn find(table: Table, data_range: Range, clock_range: Range) -> Slews {
 // Returns the range's ends and the axis's points between them, in order. It doesn't scan the axis,
 // since a query's time mustn't grow with the entries that it doesn't cover.
 fn cuts(points: [Time], range: Range) -> List<Time> {
-  proved require axis.is_axis(points), range.low <= range.high
+  proved require axis_math.is_axis(points), range.low <= range.high
 
-  claim axis.is_axis(result) and result[0] == range.low
+  claim axis_math.is_axis(result) and result[0] == range.low
   claim every slew in result { is_in(slew, range) }
   claim every slew: Time {
     if is_cut(slew, points, range) { result.has(slew) }

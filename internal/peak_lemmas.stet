@@ -10,12 +10,12 @@ pub proof fn rounded_peak_is_largest(
   best: Slews,
   other: Slews,
 ) {
-  require grid.is_well_formed(table), is_peak(table, data_range, clock_range, best)
+  require grid_math.is_well_formed(table), is_peak(table, data_range, clock_range, best)
   require is_in(other.data, data_range), is_in(other.clock, clock_range)
 
-  claim grid.value_at(table, other) <= grid.value_at(table, best)
+  claim grid_math.value_at(table, other) <= grid_math.value_at(table, best)
 
-  rounding_keeps_order(grid.patch_at(table, other), grid.patch_at(table, best))
+  rounding_keeps_order(grid_math.patch_at(table, other), grid_math.patch_at(table, best))
 }
 
 // Neither peak beats the other in its own table, and a shift doesn't change which of two wins.
@@ -28,8 +28,8 @@ pub proof fn shift_keeps_the_peak(
   old_peak: Slews,
   new_peak: Slews,
 ) {
-  require grid.is_well_formed(before), grid.is_well_formed(after)
-  require grid.is_shifted(before, amount, after)
+  require grid_math.is_well_formed(before), grid_math.is_well_formed(after)
+  require grid_math.is_shifted(before, amount, after)
   require is_peak(before, data_range, clock_range, old_peak)
   require is_peak(after, data_range, clock_range, new_peak)
 
@@ -39,11 +39,11 @@ pub proof fn shift_keeps_the_peak(
 }
 
 proof fn shift_keeps_difference(before: Table, amount: Time, after: Table, a: Slews, b: Slews) {
-  require grid.is_well_formed(before), grid.is_well_formed(after)
-  require grid.is_shifted(before, amount, after)
+  require grid_math.is_well_formed(before), grid_math.is_well_formed(after)
+  require grid_math.is_shifted(before, amount, after)
 
-  claim scaled_difference(grid.patch_at(after, a), grid.patch_at(after, b))
-    == scaled_difference(grid.patch_at(before, a), grid.patch_at(before, b))
+  claim scaled_difference(grid_math.patch_at(after, a), grid_math.patch_at(after, b))
+    == scaled_difference(grid_math.patch_at(before, a), grid_math.patch_at(before, b))
 
   shift.exact_value_moves(before, amount, after, a)
   shift.exact_value_moves(before, amount, after, b)
@@ -72,7 +72,7 @@ proof fn ceilings_keep_order(a: Int, a_unit: Int, a_up: Int, b: Int, b_unit: Int
 
 // What didn't beat the old best doesn't beat the new one.
 proof fn winner_takes_over(table: Table, winner: Slews, loser: Slews) {
-  require grid.is_well_formed(table), not beats(table, loser, winner)
+  require grid_math.is_well_formed(table), not beats(table, loser, winner)
 
   claim every other: Slews {
     if not beats(table, other, loser) { not beats(table, other, winner) }
@@ -82,11 +82,12 @@ proof fn winner_takes_over(table: Table, winner: Slews, loser: Slews) {
 }
 
 proof fn not_beating_is_transitive(table: Table, a: Slews, b: Slews, c: Slews) {
-  require grid.is_well_formed(table), not beats(table, a, b), not beats(table, b, c)
+  require grid_math.is_well_formed(table), not beats(table, a, b), not beats(table, b, c)
 
   claim not beats(table, a, c)
 
-  (p, q, r) = (grid.patch_at(table, a), grid.patch_at(table, b), grid.patch_at(table, c))
+  (p, q, r) =
+    (grid_math.patch_at(table, a), grid_math.patch_at(table, b), grid_math.patch_at(table, c))
   fractions_are_ordered(
     p.numerator(),
     p.denominator(),
@@ -116,7 +117,9 @@ proof fn corners_are_enough(
   ys: [Time],
   best: Slews,
 ) {
-  require grid.is_well_formed(table), is_in(best.data, data_range), is_in(best.clock, clock_range)
+  require grid_math.is_well_formed(table),
+    is_in(best.data, data_range),
+    is_in(best.clock, clock_range)
   require every x: Time {
     if is_cut(x, table.data_slews, data_range) { xs.has(x) }
   }
@@ -147,47 +150,47 @@ proof fn corners_are_enough(
 }
 
 spec fn uphill_by_data(table: Table, range: Range, slews: Slews) -> Slews {
-  require grid.is_well_formed(table)
+  require grid_math.is_well_formed(table)
 
-  line = section.column_at(table, axis.locate(table.clock_slews, slews.clock), 1)
+  line = section.column_at(table, axis_math.locate(table.clock_slews, slews.clock), 1)
   Slews { ..slews, data: line.uphill(range, slews.data) }
 }
 
 spec fn uphill_by_clock(table: Table, range: Range, slews: Slews) -> Slews {
-  require grid.is_well_formed(table)
+  require grid_math.is_well_formed(table)
 
-  line = section.row_at(table, axis.locate(table.data_slews, slews.data), 1)
+  line = section.row_at(table, axis_math.locate(table.data_slews, slews.data), 1)
   Slews { ..slews, clock: line.uphill(range, slews.clock) }
 }
 
 proof fn data_step_is_no_worse(table: Table, range: Range, slews: Slews) {
-  require grid.is_well_formed(table), is_in(slews.data, range)
+  require grid_math.is_well_formed(table), is_in(slews.data, range)
 
   spec next = uphill_by_data(table, range, slews)
 
   claim is_cut(next.data, table.data_slews, range) and not beats(table, slews, next)
 
-  column = axis.locate(table.clock_slews, slews.clock)
+  column = axis_math.locate(table.clock_slews, slews.clock)
   section.column_matches(table, slews, 1)
   section.column_matches(table, next, 1)
   polyline.uphill_is_no_lower(section.column_at(table, column, 1), range, slews.data)
-  (a, b) = (grid.patch_at(table, slews), grid.patch_at(table, next))
+  (a, b) = (grid_math.patch_at(table, slews), grid_math.patch_at(table, next))
   prove a.column == b.column
   common_factor_keeps_sign(a.numerator(), a.row.span, b.numerator(), b.row.span, a.column.span)
 }
 
 proof fn clock_step_is_no_worse(table: Table, range: Range, slews: Slews) {
-  require grid.is_well_formed(table), is_in(slews.clock, range)
+  require grid_math.is_well_formed(table), is_in(slews.clock, range)
 
   spec next = uphill_by_clock(table, range, slews)
 
   claim is_cut(next.clock, table.clock_slews, range) and not beats(table, slews, next)
 
-  row = axis.locate(table.data_slews, slews.data)
+  row = axis_math.locate(table.data_slews, slews.data)
   section.row_matches(table, slews, 1)
   section.row_matches(table, next, 1)
   polyline.uphill_is_no_lower(section.row_at(table, row, 1), range, slews.clock)
-  (a, b) = (grid.patch_at(table, slews), grid.patch_at(table, next))
+  (a, b) = (grid_math.patch_at(table, slews), grid_math.patch_at(table, next))
   prove a.row == b.row
   common_factor_keeps_sign(a.numerator(), a.column.span, b.numerator(), b.column.span, a.row.span)
 }

@@ -1,7 +1,8 @@
 // Proofs about clamped, piecewise linear functions. If the sum of two isn't negative at any point
 // of either one's axis, then it isn't negative anywhere. Within a range, one is highest at an end
 // of the range or at a point of its axis.
-import ./axis { Range, Time, is_axis, is_in, locate }
+import ./axis { Range, Time }
+import ./axis_math { is_axis, is_in, locate }
 import ./bilinear { weighted }
 
 // This isn't a spec type, so its points are known to be Times that `locate` can take.

@@ -1,7 +1,8 @@
 // For proofs: with one slew fixed, a table's exact value is a polyline in the other.
-import ./axis { Position }
+import ./axis_math { Position }
 import ./bilinear
-import ./grid { Patch, Slews, Table }
+import ./grid { Slews, Table }
+import ./grid_math { Patch }
 import ./polyline { Axis, Polyline }
 
 spec fn entry(table: Table, row: Int, column: Int) -> Int {
@@ -29,10 +30,10 @@ pub spec fn column_at(table: Table, column: Position, scale: Int) -> Polyline {
 }
 
 pub proof fn row_matches(table: Table, slews: Slews, scale: Int) {
-  require grid.is_well_formed(table)
+  require grid_math.is_well_formed(table)
 
-  spec patch = grid.patch_at(table, slews)
-  spec line = row_at(table, axis.locate(table.data_slews, slews.data), scale)
+  spec patch = grid_math.patch_at(table, slews)
+  spec line = row_at(table, axis_math.locate(table.data_slews, slews.data), scale)
 
   claim line.is_valid()
   claim line.numerator(slews.clock) == patch.numerator() * scale
@@ -47,10 +48,10 @@ pub proof fn row_matches(table: Table, slews: Slews, scale: Int) {
 }
 
 pub proof fn column_matches(table: Table, slews: Slews, scale: Int) {
-  require grid.is_well_formed(table)
+  require grid_math.is_well_formed(table)
 
-  spec patch = grid.patch_at(table, slews)
-  spec line = column_at(table, axis.locate(table.clock_slews, slews.clock), scale)
+  spec patch = grid_math.patch_at(table, slews)
+  spec line = column_at(table, axis_math.locate(table.clock_slews, slews.clock), scale)
 
   claim line.is_valid()
   claim line.numerator(slews.data) == patch.numerator() * scale

@@ -1,16 +1,18 @@
 // For proofs: adding an amount to every entry of a table adds it to the value at any slews. So
 // the old tables say whether a pin has room for negative margins.
-import ./axis { Position, Time }
+import ./axis { Time }
+import ./axis_math { Position }
 import ./bilinear { Corners }
 import ./grid { Slews, Table }
+import ./grid_math
 import ./inversion
 
 pub proof fn exact_value_moves(before: Table, amount: Time, after: Table, slews: Slews) {
-  require grid.is_well_formed(before), grid.is_well_formed(after)
-  require grid.is_shifted(before, amount, after)
+  require grid_math.is_well_formed(before), grid_math.is_well_formed(after)
+  require grid_math.is_shifted(before, amount, after)
 
-  spec a = grid.patch_at(before, slews)
-  spec b = grid.patch_at(after, slews)
+  spec a = grid_math.patch_at(before, slews)
+  spec b = grid_math.patch_at(after, slews)
 
   claim b.denominator() == a.denominator()
   claim b.numerator() == a.numerator() + amount.units * a.denominator()
@@ -29,26 +31,27 @@ proof fn weighted_sum_moves(a: Corners, amount: Int, b: Corners, row: Position, 
 
 // The amount is a whole number of femtoseconds, so it doesn't change how a value is rounded.
 pub proof fn value_moves(before: Table, amount: Time, after: Table, slews: Slews) {
-  require grid.is_well_formed(before), grid.is_well_formed(after)
-  require grid.is_shifted(before, amount, after)
+  require grid_math.is_well_formed(before), grid_math.is_well_formed(after)
+  require grid_math.is_shifted(before, amount, after)
 
-  claim grid.value_at(after, slews).units == grid.value_at(before, slews).units + amount.units
+  claim grid_math.value_at(after, slews).units
+    == grid_math.value_at(before, slews).units + amount.units
 
   exact_value_moves(before, amount, after, slews)
 }
 
 // True if the exact setup + hold at these slews, plus `margin` femtoseconds, is below zero.
 spec fn is_inverted_with(margin: Int, setup: Table, hold: Table, slews: Slews) -> Bool {
-  require grid.is_well_formed(setup), grid.is_well_formed(hold)
+  require grid_math.is_well_formed(setup), grid_math.is_well_formed(hold)
 
-  a = grid.patch_at(setup, slews)
-  b = grid.patch_at(hold, slews)
+  a = grid_math.patch_at(setup, slews)
+  b = grid_math.patch_at(hold, slews)
   sum = a.numerator() * b.denominator() + b.numerator() * a.denominator()
   sum + margin * (a.denominator() * b.denominator()) < 0
 }
 
 pub spec fn has_room_for(margin: Int, setup: Table, hold: Table) -> Bool {
-  require grid.is_well_formed(setup), grid.is_well_formed(hold)
+  require grid_math.is_well_formed(setup), grid_math.is_well_formed(hold)
 
   every slews: Slews { not is_inverted_with(margin, setup, hold, slews) }
 }
@@ -59,17 +62,17 @@ pub proof fn room_decides_inversion(
   hold: Table,
   hold_margin: Time,
 ) {
-  require grid.is_well_formed(setup), grid.is_well_formed(hold)
+  require grid_math.is_well_formed(setup), grid_math.is_well_formed(hold)
 
   spec margin = setup_margin.units + hold_margin.units
 
-  claim if grid.shifted(setup, setup_margin) is some(new_setup)
-      and grid.shifted(hold, hold_margin) is some(new_hold) {
+  claim if grid_math.shifted(setup, setup_margin) is some(new_setup)
+      and grid_math.shifted(hold, hold_margin) is some(new_hold) {
     inversion.is_never_inverted(new_setup, new_hold) == has_room_for(margin, setup, hold)
   }
 
-  if grid.shifted(setup, setup_margin) is some(new_setup)
-      and grid.shifted(hold, hold_margin) is some(new_hold) {
+  if grid_math.shifted(setup, setup_margin) is some(new_setup)
+      and grid_math.shifted(hold, hold_margin) is some(new_hold) {
     prove every slews: Slews {
       inversion.is_inverted(new_setup, new_hold, slews)
         == is_inverted_with(margin, setup, hold, slews)
@@ -81,7 +84,7 @@ pub proof fn room_decides_inversion(
 }
 
 pub proof fn widening_always_has_room(margin: Int, setup: Table, hold: Table) {
-  require grid.is_well_formed(setup), grid.is_well_formed(hold)
+  require grid_math.is_well_formed(setup), grid_math.is_well_formed(hold)
   require inversion.is_never_inverted(setup, hold)
 
   claim if margin >= 0 { has_room_for(margin, setup, hold) }

@@ -4,27 +4,27 @@ const sample = Table {
   values: [[0.10, 0.02], [0.30, 0.14], [0.50, -0.40]],
 }
 
-fn Table.at(self, data: Time, clock: Time) -> Time { value_at(self, Slews { data, clock }) }
+fn at(table: Table, data: Time, clock: Time) -> Time { value_at(table, Slews { data, clock }) }
 
 test "a query on the grid gives that entry" {
   for i, data in sample.data_slews {
-    for j, clock in sample.clock_slews { expect sample.at(data, clock) == sample.values[i][j] }
+    for j, clock in sample.clock_slews { expect at(sample, data, clock) == sample.values[i][j] }
   }
 }
 
 test "a query between entries is interpolated along both axes" {
-  expect sample.at(0.2, 0.2) == 0.15
-  expect sample.at(0.1, 0.4) == 0.08
-  expect sample.at(0.2, 0.4) == 0.125
-  expect sample.at(1.0, 0.6) == 0.135
+  expect at(sample, 0.2, 0.2) == 0.15
+  expect at(sample, 0.1, 0.4) == 0.08
+  expect at(sample, 0.2, 0.4) == 0.125
+  expect at(sample, 1.0, 0.6) == 0.135
 }
 
 test "each axis is clamped by itself" {
-  expect sample.at(each(-5, 0), 0.4) == 0.08
-  expect sample.at(9, 0.6) == 0.05
-  expect sample.at(0.2, 0) == 0.15
-  expect sample.at(1.0, 9) == -0.13
-  expect sample.at(9, 9) == -0.40
+  expect at(sample, each(-5, 0), 0.4) == 0.08
+  expect at(sample, 9, 0.6) == 0.05
+  expect at(sample, 0.2, 0) == 0.15
+  expect at(sample, 1.0, 9) == -0.13
+  expect at(sample, 9, 9) == -0.40
 }
 
 test "the widest table doesn't overflow" {
@@ -36,9 +36,9 @@ test "the widest table doesn't overflow" {
     values: [[least, most], [most, least]],
   }
 
-  expect saddle.at(0, 0) == 0
-  expect saddle.at(least, 123) == 123
-  expect saddle.at(least, most) == most and saddle.at(most, most) == least
+  expect at(saddle, 0, 0) == 0
+  expect at(saddle, least, 123) == 123
+  expect at(saddle, least, most) == most and at(saddle, most, most) == least
 }
 
 test "a table of one entry gives it for any slews" (slews: Slews) {
