@@ -15,6 +15,7 @@
 9. A check passes exactly when my data is stable through every one of those windows: it settles by each one's start, and doesn't change before its end.
 10. A margin moves its own end of every window by exactly that much, and leaves the other end where it was.
 11. Adding margins never changes the pin that I started from.
+12. The only way to get a loaded pin is to load it, or to add margins to one.
 
 ## Other rules
 - The formula decides the signs. A negative setup puts the window after the edge and a negative hold puts it before, although SPEC.md's opening says "after" of a negative hold.
@@ -39,3 +40,4 @@
 - A pin with margins reports the same worst slews and clamping as the pin that it came from.
 - Margins are refused if an entry plus its margin is beyond what a time can hold, or if a window would end before it starts. The refusal names the pin, and only the first reason: the setup table, then the hold table, and then their sum, at the slews that a load would report.
 - Each pair of margins is judged when it's added, so a pair is refused even if a later one would make up for it.
+- A new version of the package needs no change to a caller, or to the record in its saved/ folder. So the public types stay in the files that declare them, and their aliases keep their wording.

@@ -101,6 +101,9 @@ A refusal's `problem` is the first of these that applies.
 
 Adding margins copies the tables and checks their sum again, so it takes about as long as a load. Queries on the new pin do no extra work.
 
+## In your own library
+Your `export fn`s can take, return and fail with any of the package's types but `PinTiming`, as if you'd declared them, and be released for Python, Rust, Go, C or JavaScript. So have an export take the pin and its tables, and load them.
+
 ## What's proved
 For all tables, slews, edges, ranges and margins:
 - Setup and hold are the exact bilinear values, rounded up to the femtosecond. A query on a table's grid gives that entry.

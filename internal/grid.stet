@@ -1,4 +1,8 @@
 // Types that setuphold.stet offers to callers. grid_math.stet works on them.
+// axis.stet says why this is a pub module, and why the types can't move.
+
+pub module
+
 import ./axis { Time }
 
 // The transition times of the data and clock signals.

@@ -25,3 +25,17 @@ done
 for language in python rust go c js; do
   stet release flow.stet --lib "$language" -o "dist/$language"
 done
+
+# Two modules in internal/ are pub for that. None can be imported, or shows a caller anything but
+# those types.
+for file in "$package"/internal/*.stet; do
+  echo "import chip/setuphold/internal/$(basename "$file" .stet)" > peek.stet
+  stet check peek.stet 2>&1 | grep -q "error: unknown-module"
+done
+
+rm peek.stet
+shown=$(cat $(grep -lx "pub module" "$package"/internal/*.stet) \
+  | sed -En 's/^pub (spec |proof |inline )?(fn|const|type|data|table) ([A-Za-z_.]+).*/\3/p')
+for name in $shown; do
+  echo "$types" | grep -qx "$name" || { echo "internal/ shows callers $name."; exit 1; }
+done
