@@ -276,6 +276,8 @@ pub fn load_from_map(library: Map<Pin, PinTables>, pin: Pin) -> PinTiming {
     fails Rejected(rejected) and rejected.pin == pin
   }
 
+  claim never panics
+
   setuphold.load(pin, wanted => library.get(wanted))
 }
 

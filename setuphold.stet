@@ -145,6 +145,7 @@ pub fn PinTiming.window(self, slews: Slews, edge: Time) -> Window fails OutOfRan
   }
 
   claim if succeeds { result.start <= result.end }
+  claim never panics
   claim terminates
 
   proof inversion.rounded_sum_is_not_negative(@tables.setup, @tables.hold, slews)
@@ -270,6 +271,7 @@ pub fn PinTiming.worst_window(self, ranges: Ranges) -> WorstWindow fails Refused
     ranges.is_ordered() and @tables.has_worst_window(ranges, result)
   }
 
+  claim never panics
   claim terminates
 
   if first_reversed(ranges) is some(name) {
@@ -334,6 +336,7 @@ pub fn PinTiming.check(self, ranges: Ranges, settles: Time, next_change: Time) -
       and (result.violated is :hold | :both) == (result.hold_slack < 0)
   }
 
+  claim never panics
   claim terminates
 
   window = @worst_window(ranges)
@@ -406,6 +409,7 @@ pub fn PinTiming.with_margins(self, setup: Time, hold: Time) -> PinTiming fails 
     }
   }
 
+  claim never panics
   claim terminates
 
   tables = PinTables {
