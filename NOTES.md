@@ -10,7 +10,7 @@
 4. The window runs from edge − setup to edge + hold, whatever their signs, and never ends before it starts.
 5. A table whose axes don't strictly increase, or whose window would end before it starts, is rejected with my pin named. A sound table is never rejected.
 6. Looking a pin up never changes my cell library. In a web page, that's up to my lookup.
-7. The package never stops my program from being proved and released.
+7. The package never stops my program or library from being proved and released, even if I claim that it never panics.
 8. The worst window contains every window that my pin gives for slews and an edge in my ranges, and is no wider than that needs: one of them starts where it starts, and one ends where it ends.
 9. A check passes exactly when my data is stable through every one of those windows: it settles by each one's start, and doesn't change before its end.
 10. A margin moves its own end of every window by exactly that much, and leaves the other end where it was.

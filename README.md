@@ -120,12 +120,11 @@ For all tables, slews, edges, ranges and margins:
 - Margins give a pin with the same cell and name. At any slews, its setup and hold are the old pin's plus their margins. So each end of a window moves by exactly its own margin, and the window is refused only if a `Time` can't hold the result.
 - If the old pin and the new one both give a worst window, each end differs by exactly its own margin, and the slews and clamping are the same. All that's proved above of windows and checks holds for the new pin too.
 - Margins are refused exactly when an entry plus its margin doesn't fit in a `Time`, or the exact setup + hold plus both margins is negative at some slews. The refusal has your pin and the first problem.
-- The package's own code never panics. `window`, `worst_window`, `check` and `with_margins` always end, and so does `load` if your lookup does.
+- The package's own code never panics, even by running out of stack in a recursion, so your function can make any of the five calls under a plain `claim never panics`. `window`, `worst_window`, `check` and `with_margins` always end, and so does `load` if your lookup does.
 
 **Where the proofs stop.**
 - Nothing is proved about your lookup's code. `load` is proved with two stand-ins for it, in proved.stet: one reads a Map, and the other may return anything or fail.
-- The proofs rely on the claims of Stet's `big` and standard libraries, and don't cover running out of memory or stack.
-- Every call but `window` uses `big`, which is recursive. So if your function makes one of those calls, a plain `claim never panics` on it stops your release. Write `claim never panics except ["deep recursion"]`, or use `must not panic`.
+- The proofs rely on the claims of Stet's standard library, and don't cover running out of memory.
 
 ## What's checked in other ways
 - **The compiler** refuses a lookup that changes your library, except in a web page, and code that builds or edits a `PinTiming` by hand. test/misuse.sh checks that it still does, and that a lookup which only reads is accepted. The compiler also checks that interpolating a value never allocates, and that `with_margins` only reads the old pin. A `PinTiming` doesn't keep your lookup, so nothing can call it again.

@@ -246,8 +246,7 @@ pub proof fn margins_keep_the_worst_slews_and_clamping(
   }
 }
 
-// This judges a refusal by the tables that the caller started from. A lemma would have to show that
-// the call returns, and the prover can't rule out that `big`'s recursion runs out of stack.
+// This judges a refusal by the tables that the caller started from.
 pub fn margins_are_refused_exactly_when_needed(
   timing: PinTiming,
   setup: Time,

@@ -1,5 +1,7 @@
 // Bilinear interpolation between four integers, with no overflow and only one rounding.
-import ./axis_math { Position }
+import u128 { U128 }
+import ./axis_math { Distance, Position }
+import ./wide
 
 must not panic
 
@@ -35,6 +37,35 @@ pub fn Corners.interpolate(self, row: Position, column: Position) -> Int {
   claim (result - 1) * area < @weighted_sum(row, column) <= result * area
   claim @smallest() <= result <= @largest()
 
+  partial = @divide_by_column(row, column).quotient
+  value = ceil_div(partial, row.span)
+  proof ceiling_is_within(partial, row.span, value, @smallest(), @largest())
+  proof ceilings_compose(@weighted_sum(row, column), column.span, partial, row.span, value)
+  Int(value)
+}
+
+// Returns how far `interpolate` rounds up, multiplied by both spans. That fits in 128 bits,
+// although the sum doesn't.
+pub fn Corners.excess(self, row: Position, column: Position) -> U128 {
+  claim wide.value(result)
+    == @interpolate(row, column) * (row.span * column.span) - @weighted_sum(row, column)
+
+  // Each of `interpolate`'s two divisions rounds up by less than its divisor.
+  Partial { quotient, rests } = @divide_by_column(row, column)
+  wide.mul_add(ceil_excess(quotient, row.span), u64(column.span), ceil_excess(rests, column.span))
+}
+
+// `quotient` is the weighted sum divided by the column's span, and rounded up. `rests` is the part
+// of the sum that needed rounding.
+data Partial { quotient: i128, rests: i128 }
+
+inline fn Corners.divide_by_column(self, row: Position, column: Position) -> Partial {
+  spec sum = @weighted_sum(row, column)
+
+  claim (result.quotient - 1) * column.span < sum <= result.quotient * column.span
+  claim @smallest() * row.span <= result.quotient <= @largest() * row.span
+  claim result.quotient * column.span - sum == ceil_excess(result.rests, column.span)
+
   top = blend(@top_left, @top_right, column)
   bottom = blend(@bottom_left, @bottom_right, column)
 
@@ -42,25 +73,16 @@ pub fn Corners.interpolate(self, row: Position, column: Position) -> Int {
   wholes = weigh(top.whole, bottom.whole, row)
   rests = weigh(top.rest, bottom.rest, row)
   fractions = ceil_div(rests, column.span)
-  prove wholes * column.span + rests == @weighted_sum(row, column)
+  prove wholes * column.span + rests == sum
   proof sum_is_within_corners(self, row, column)
   proof ceiling_is_within(
-    @weighted_sum(row, column),
+    sum,
     column.span,
     wholes + fractions,
     @smallest() * row.span,
     @largest() * row.span,
   )
-  value = ceil_div(wholes + fractions, row.span)
-  proof ceiling_is_within(wholes + fractions, row.span, value, @smallest(), @largest())
-  proof ceilings_compose(
-    @weighted_sum(row, column),
-    column.span,
-    wholes + fractions,
-    row.span,
-    value,
-  )
-  Int(value)
+  Partial { quotient: wholes + fractions, rests }
 }
 
 // The number `whole + rest / span`, for some Position's span.
@@ -76,7 +98,7 @@ fn blend(low: Int, high: Int, at: Position) -> MixedNumber {
   MixedNumber { whole: Int(whole), rest: Int(sum - whole * at.span) }
 }
 
-pub fn weigh(low: Int, high: Int, at: Position) -> i128 {
+fn weigh(low: Int, high: Int, at: Position) -> i128 {
   claim result == weighted(low, high, at)
   claim min(low, high) * at.span <= result <= max(low, high) * at.span
 
@@ -90,6 +112,16 @@ fn ceil_div(dividend: i128, divisor: i128) -> i128 {
   claim (result - 1) * divisor < dividend <= result * divisor
 
   dividend.div_round(divisor, :ceiling) else never
+}
+
+// Returns what `ceil_div` adds to the dividend, to make it a multiple of the divisor.
+fn ceil_excess(dividend: i128, divisor: Distance) -> u64 {
+  proved require divisor >= 1
+
+  claim result == ceil_div(dividend, divisor) * divisor - dividend
+
+  rest = dividend % divisor
+  u64(if rest > 0 { divisor - rest } else { -rest })
 }
 
 proof fn weighted_is_within(low: Int, high: Int, at: Position, least: Int, most: Int) {

@@ -36,5 +36,10 @@ test "it agrees with the textbook formula" (corners: Corners, row: Position, col
     .add(product(corners.bottom_right, above, left))
 
   expected = try sum.div_rounded(product(1, row.span, column.span), :ceiling)
-  expect corners.interpolate(row, column) == expected.to_int()
+  value = corners.interpolate(row, column)
+  expect value == expected.to_int()
+
+  excess = corners.excess(row, column)
+  expect big.Nat.from_limbs([excess.low, excess.high]).to_integer()
+    == product(value, row.span, column.span).sub(sum)
 }

@@ -1,9 +1,10 @@
 // Checks, interpolates and shifts a table of times by data slew and clock slew.
-import big
+import u128 { U128 }
 import ./axis { Time }
 import ./axis_math { Position }
 import ./bilinear { Corners }
 import ./grid { AxisName, Flaw, Slews, Table }
+import ./wide
 
 must not panic
 
@@ -72,21 +73,18 @@ pub fn Patch.value(self) -> Int {
   @corners.interpolate(@row, @column)
 }
 
-// The numerator can need 192 bits. These two allocate, so try the rounded value first.
-pub fn Patch.big_numerator(self) -> big.Integer {
-  claim result.value() == @numerator()
+// The exact value is `value() - excess() / denominator()`. This takes as long again to work out, so
+// try the rounded value first.
+pub fn Patch.excess(self) -> U128 {
+  claim wide.value(result) == @value() * @denominator() - @numerator()
 
-  Patch { corners, row, column } = self
-  top = big.Integer.from_i128(bilinear.weigh(corners.top_left, corners.top_right, column))
-  bottom = big.Integer.from_i128(bilinear.weigh(corners.bottom_left, corners.bottom_right, column))
-  top.mul(big.Integer.from_i128(row.span - row.offset))
-    .add(bottom.mul(big.Integer.from_i128(row.offset)))
+  @corners.excess(@row, @column)
 }
 
-pub fn Patch.big_denominator(self) -> big.Integer {
-  claim result.value() == @denominator()
+pub fn Patch.wide_denominator(self) -> U128 {
+  claim wide.value(result) == @denominator()
 
-  big.Integer.from_i128(@row.span).mul(big.Integer.from_i128(@column.span))
+  wide.mul_add(u64(@row.span), u64(@column.span))
 }
 
 pub fn patch_at(table: Table, slews: Slews) -> Patch {

@@ -2,12 +2,14 @@
 
 part inversion_lemmas
 
+import u128 { U128 }
 import ./axis { Time }
 import ./axis_math
 import ./grid { Slews, Table }
 import ./grid_math { Patch, comes_before }
 import ./polyline
 import ./section
+import ./wide
 
 must not panic
 
@@ -109,17 +111,39 @@ fn adds_below_zero(a: Patch, b: Patch) -> Bool {
   claim result == sum_is_negative(a, b)
 
   // Rounding adds less than 1 to each, so only a sum of 0 or 1 needs the slow, exact test.
+  (a_up, b_up) = (a.value(), b.value())
   proof rounded_sum_is_near(
     a.numerator(),
     a.denominator(),
-    a.value(),
+    a_up,
     b.numerator(),
     b.denominator(),
-    b.value(),
+    b_up,
   )
-  rounded = i128(a.value()) + b.value()
+  rounded = i128(a_up) + b_up
   if rounded < 0 { return true }
   if rounded > 1 { return false }
-  a.big_numerator().mul(b.big_denominator()).add(b.big_numerator().mul(a.big_denominator())).sign()
-    < 0
+
+  proof excess_decides_sign(
+    a.numerator(),
+    a.denominator(),
+    a_up,
+    b.numerator(),
+    b.denominator(),
+    b_up,
+  )
+  if rounded == 0 { return a.excess() != u128.zero or b.excess() != u128.zero }
+
+  adds_above_one(a.excess(), a.wide_denominator(), b.excess(), b.wide_denominator())
+}
+
+// True if `a / a_unit + b / b_unit > 1`.
+fn adds_above_one(a: U128, a_unit: U128, b: U128, b_unit: U128) -> Bool {
+  proved require wide.value(b) <= wide.value(b_unit)
+
+  claim result
+    == (wide.value(a) * wide.value(b_unit) + wide.value(b) * wide.value(a_unit)
+      > wide.value(a_unit) * wide.value(b_unit))
+
+  wide.product_is_less(b_unit.checked_sub(b) else never, a_unit, a, b_unit)
 }

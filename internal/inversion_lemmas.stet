@@ -11,6 +11,21 @@ proof fn rounded_sum_is_near(a: Int, a_unit: Int, a_up: Int, b: Int, b_unit: Int
   claim if a_up + b_up > 1 { a * b_unit + b * a_unit >= 0 }
 }
 
+// The exact sum is negative if rounding added more than the rounded sum.
+proof fn excess_decides_sign(a: Int, a_unit: Int, a_up: Int, b: Int, b_unit: Int, b_up: Int) {
+  require a_unit >= 1, a <= a_up * a_unit
+  require b_unit >= 1, b <= b_up * b_unit
+
+  spec a_excess = a_up * a_unit - a
+  spec b_excess = b_up * b_unit - b
+  spec is_negative = a * b_unit + b * a_unit < 0
+
+  claim if a_up + b_up == 0 { is_negative == (a_excess > 0 or b_excess > 0) }
+  claim if a_up + b_up == 1 {
+    is_negative == (a_excess * b_unit + b_excess * a_unit > a_unit * b_unit)
+  }
+}
+
 // Rounding up can't invert a window.
 pub proof fn rounded_sum_is_not_negative(setup: Table, hold: Table, slews: Slews) {
   require grid_math.is_well_formed(setup),

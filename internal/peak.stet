@@ -2,6 +2,7 @@
 
 part peak_lemmas
 
+import u128 { U128 }
 import ./axis { Range, Time }
 import ./axis_math { is_in }
 import ./grid { Slews, Table }
@@ -9,6 +10,7 @@ import ./grid_math { Patch, comes_before }
 import ./polyline
 import ./section
 import ./shift
+import ./wide
 
 must not panic
 
@@ -119,5 +121,10 @@ fn exceeds(a: Patch, b: Patch) -> Bool {
   proof rounding_keeps_order(b, a)
   (a_up, b_up) = (a.value(), b.value())
   if a_up != b_up { return a_up > b_up }
-  a.big_numerator().mul(b.big_denominator()).compare(b.big_numerator().mul(a.big_denominator())) > 0
+
+  // The larger one was rounded up by less.
+  (a_excess, b_excess) = (a.excess(), b.excess())
+  (a_unit, b_unit) = (a.wide_denominator(), b.wide_denominator())
+  proof excess_decides_order(a, a_excess, a_unit, b, b_excess, b_unit, a_up)
+  wide.product_is_less(a_excess, b_unit, b_excess, a_unit)
 }

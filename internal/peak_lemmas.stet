@@ -70,6 +70,24 @@ proof fn ceilings_keep_order(a: Int, a_unit: Int, a_up: Int, b: Int, b_unit: Int
   claim if a_up > b_up { a * b_unit - b * a_unit > 0 }
 }
 
+// Of two fractions that are both rounded to `up`, the larger had less added to it.
+proof fn excess_decides_order(
+  a: Patch,
+  a_excess: U128,
+  a_unit: U128,
+  b: Patch,
+  b_excess: U128,
+  b_unit: U128,
+  up: Int,
+) {
+  require wide.value(a_unit) == a.denominator(), wide.value(b_unit) == b.denominator()
+  require wide.value(a_excess) == up * a.denominator() - a.numerator()
+  require wide.value(b_excess) == up * b.denominator() - b.numerator()
+
+  claim scaled_difference(a, b)
+    == wide.value(b_excess) * wide.value(a_unit) - wide.value(a_excess) * wide.value(b_unit)
+}
+
 // What didn't beat the old best doesn't beat the new one.
 proof fn winner_takes_over(table: Table, winner: Slews, loser: Slews) {
   require grid_math.is_well_formed(table), not beats(table, loser, winner)
