@@ -20,7 +20,7 @@
 ## Other rules
 - The formula decides the signs. A negative setup puts the window after the edge and a negative hold puts it before, although SPEC.md's opening says "after" of a negative hold.
 - One bad corner rejects the whole pin, even at slews that a design never reaches.
-- Times are nanoseconds, to the femtosecond, so a caller has to round anything finer.
+- Times are nanoseconds, to the femtosecond, so a caller has to round anything finer. README.md says which way.
 - Tables have no size limit.
 - Only a pin's first problem is reported. The setup table is checked first, then the hold table, and then their sum.
 - Within a table, the data slew axis is checked first, then the clock slew axis, then the number of rows, and then each row from the top.

@@ -56,7 +56,7 @@ demo/main.stet is a longer example, with a negative setup and a pin that's rejec
 Load each pin once, and keep its `PinTiming`. With 7 × 7 tables, a load takes about 10 to 100 µs, and a window about 0.15 µs. A load tries every data slew of either table with every clock slew of either. So a 4,000 × 1 setup table with a 1 × 4,000 hold table takes 2 to 7 seconds.
 
 - **The lookup is a `readonly fn`.** One that edits your library or writes a file doesn't compile. The exception is a web page, where Stet lets `readonly` code edit the page's vars, so a library that's kept in one isn't protected.
-- **A `Time` is in nanoseconds,** with six exact decimal places, and reaches about 2.5 hours either side of 0. Convert a float with `Time.from_float(x, :ceiling)`.
+- **A `Time` is in nanoseconds,** with six exact decimal places, and reaches about 2.5 hours either side of 0. "Floats", below, says how to convert a float.
 - **Setup and hold are rounded up** to the femtosecond, so a window is never narrower than the exact one.
 - **Both are signed.** A negative setup puts the whole window after the edge, and a negative hold puts it before.
 - **The two tables can have different axes.** A table doesn't vary along an axis that has only one point.
@@ -100,6 +100,17 @@ A refusal's `problem` is the first of these that applies.
 | `ends_before_start(slews)` | With the margins, the exact setup + hold would be negative at those slews, so `load` would reject such tables too. This only happens if the two margins add up to less than zero. |
 
 Adding margins copies the tables and checks their sum again, so it takes about as long as a load. Queries on the new pin do no extra work.
+
+## Floats
+Round a float toward a violation, so that rounding it can't hide one. Each call returns none if the float isn't finite or doesn't fit.
+
+| The float | Round it | With |
+|-|-|-|
+| A table entry, a margin, the settling time or a range's high end | up | `Time.from_float(x, :ceiling)` |
+| The next change or a range's low end | down | `Time.from_float(x, :floor)` |
+| Anything else, such as a point on an axis, since it has no safe direction | to the nearest | `Time.from_float(x, :half_even)` |
+
+The limit is that this can report a violation that's only rounding. The float `9.38 + 0.4` is a little above 9.78, so data that settles then violates setup by a femtosecond, for a window that starts at 9.78.
 
 ## In your own library
 Your `export fn`s can take, return and fail with any of the package's types but `PinTiming`, as if you'd declared them, and be released for Python, Rust, Go, C or JavaScript. So have an export take the pin and its tables, and load them.
