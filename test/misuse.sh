@@ -7,10 +7,12 @@ mkdir -p tmp
 folder=$(mktemp -d tmp/misuse.XXXXXX)
 trap 'rm -rf "$folder"' EXIT
 
-# Checks a program whose main ends with the lines on standard input.
+# Checks a program whose main ends with the lines on standard input. An argument is a declaration to
+# put before it.
 check() {
   cat > "$folder/caller.stet" <<END
 import io
+import json { Json }
 import setuphold { Pin, PinTables, PinTiming }
 
 port Cells {
@@ -26,6 +28,8 @@ Library is Cells {
   fn find(self, pin: Pin) -> PinTables? { @pins.get(pin) }
   fn evict(edit self, pin: Pin) -> PinTables? { @remove(pin) }
 }
+
+${1-}
 
 fn main() {
   pin = Pin { cell: "DFF_X1", name: "D" }
@@ -43,12 +47,12 @@ fail() {
 }
 
 allowed() {
-  check || fail "This should compile: $1"
+  check "${2-}" || fail "This should compile: $1"
 }
 
 # The error's code is checked too, so that a typo in the caller doesn't count as a refusal.
 refused() {
-  if check; then fail "This shouldn't compile: $1"; fi
+  if check "${3-}"; then fail "This shouldn't compile: $1"; fi
   codes=$(sed -n 's/.*: error: \([a-z-]*\):.*/\1/p' "$folder/log" | sort -u)
   [ "$codes" = "$2" ] || fail "This should be refused with $2 alone: $1"
 }
@@ -105,4 +109,13 @@ END
 
 refused "making a PinTiming from tables that weren't checked" private-field <<'END'
   _ = PinTiming { pin, tables: pins[pin] }
+END
+
+allowed "reading tables from JSON" "data Report is Json { tables: PinTables }" <<'END'
+  _ = json.decode<Report>("")
+END
+
+refused "reading a PinTiming from JSON" unmet-trait \
+  "data Report is Json { timing: PinTiming }" <<'END'
+  _ = json.decode<Report>("")
 END

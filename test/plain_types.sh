@@ -15,6 +15,21 @@ stet add "$package" chip/setuphold > /dev/null
 types=$(sed -En 's/^pub (type|data|table) ([A-Za-z]+).*/\2/p' "$package/setuphold.stet" \
   | grep -vx PinTiming)
 
+# Each can be in a caller's JSON, and is read back equal.
+printf 'import json { Json }\nimport chip/setuphold\n' > reports.stet
+for type in $types; do
+  cat >> reports.stet <<END
+data ${type}Report is Json { value: setuphold.$type }
+
+test "a $type is read back" (report: ${type}Report) {
+  expect json.decode<${type}Report>(json.encode(report)) == report
+}
+END
+done
+
+stet test reports.stet
+rm reports.stet
+
 # Each can be passed to and from other languages.
 echo "import chip/setuphold" > flow.stet
 for type in $types; do
