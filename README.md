@@ -112,6 +112,9 @@ Round a float toward a violation, so that rounding it can't hide one. Each call 
 
 The limit is that this can report a violation that's only rounding. The float `9.38 + 0.4` is a little above 9.78, so data that settles then violates setup by a femtosecond, for a window that starts at 9.78.
 
+## JSON
+A record of yours that `is Json` can hold any of the package's types but `PinTiming`. A pin and a refusal are written as their parts, and not as their messages, as in `{"pin":{"cell":"DFF_X1","name":"D"},"reason":{"reversed_range":"edge"}}`. To keep a loaded pin, write its `pin` and `tables`, and load them again.
+
 ## In your own library
 Your `export fn`s can take, return and fail with any of the package's types but `PinTiming`, as if you'd declared them, and be released for Python, Rust, Go, C or JavaScript. So have an export take the pin and its tables, and load them.
 

@@ -6,6 +6,7 @@
 
 pub module
 
+import json { Json }
 import ./internal/axis
 import ./internal/axis_math
 import ./internal/grid
@@ -26,6 +27,9 @@ pub type AxisName = grid.AxisName
 
 // A pin of a library cell, such as D of DFF_X1.
 pub data Pin { cell: Text, name: Text }
+
+// A type that's Shown needs this line, or a caller couldn't put it in JSON.
+pub Pin is Json
 
 pub Pin is Shown {
   fn text(self) -> Text { "{@cell}/{@name}" }
@@ -64,6 +68,8 @@ internal spec fn PinTables.has_first_problem(self, problem: Problem) -> Bool {
 
 pub data Rejected { pin: Pin, problem: Problem }
 
+pub Rejected is Json
+
 pub Rejected is Shown {
   fn text(self) -> Text {
     match @problem {
@@ -80,6 +86,8 @@ pub Rejected is Shown {
 
 // The window around this edge would start or end beyond what a Time can hold.
 pub data OutOfRange { pin: Pin, edge: Time }
+
+pub OutOfRange is Json
 
 pub OutOfRange is Shown {
   fn text(self) -> Text {
@@ -184,6 +192,8 @@ pub type Reason =
 
 // A query over ranges that has no answer.
 pub data Refused { pin: Pin, reason: Reason }
+
+pub Refused is Json
 
 pub Refused is Shown {
   fn text(self) -> Text {
@@ -360,6 +370,8 @@ pub type MarginProblem =
   | ends_before_start(Slews)  // With the margins, the exact setup + hold is negative there.
 
 pub data MarginsRefused { pin: Pin, problem: MarginProblem }
+
+pub MarginsRefused is Json
 
 pub MarginsRefused is Shown {
   fn text(self) -> Text {

@@ -3,6 +3,7 @@
 
 pub module
 
+import json { Json }
 import ./axis { Time }
 
 // The transition times of the data and clock signals.
@@ -22,6 +23,8 @@ pub type Flaw =
   | not_increasing(axis: AxisName, index: Size)
   | wrong_row_count(expected: Size, found: Size)
   | wrong_row_size(row: Size, expected: Size, found: Size)
+
+pub Flaw is Json
 
 pub Flaw is Shown {
   fn text(self) -> Text {
