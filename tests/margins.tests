@@ -131,6 +131,23 @@ test "margins can close a window, but not make it end before it starts" {
   expect problem_of(timing, setup, hold - 0.000001) == inverted_at(0.5, 1)
 }
 
+test "margins that add up to zero move the whole window" {
+  window = timing_of(dff).with_margins(setup: -0.1, hold: 0.1).window(mid_slews, edge: 10)
+  expect window.start == 9.97 and window.end == 10.1475
+}
+
+test "one corner is enough to refuse a margin" {
+  expect problem_of(timing_of(dff), setup: -0.08, hold: 0) is none
+  expect problem_of(timing_of(dff), setup: -0.080001, hold: 0) == inverted_at(0.5, 1)
+}
+
+test "margins are judged although a Time can't hold their sum" {
+  timing = timing_of(PinTables { setup: scalar(0), hold: scalar(0) })
+  expect problem_of(timing, setup: latest, hold: latest) is none
+  expect problem_of(timing, setup: earliest, hold: each(earliest, -0.000001, latest))
+    == inverted_at(0, 0)
+}
+
 test "a window that would end before it starts is reported at its first corner" {
   expect problem_of(timing_of(dff), setup: -0.1, hold: 0) == inverted_at(0.1, 1)
   expect problem_of(timing_of(dff), setup: -1, hold: -1) == inverted_at(0.1, 0.2)
