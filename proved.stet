@@ -1,6 +1,7 @@
 // SPEC.md's and NOTES.md's rules, as laws. This file is only here for its proofs.
 // `PinTiming.window` claims that its setup and hold are `grid_math.value_at`'s, so the laws about
 // that function hold for every window.
+import cost
 import ./internal/axis { Time }
 import ./internal/axis_math
 import ./internal/grid { Slews, Table }
@@ -264,6 +265,17 @@ pub fn margins_are_refused_exactly_when_needed(
 
   proof shift.room_decides_inversion(tables.setup, setup, tables.hold, hold)
   proof shift.widening_always_has_room(margin, tables.setup, tables.hold)
+  timing.with_margins(setup, hold)
+}
+
+// A sweep of margins depends on this. The names count because the new pin has a copy of them.
+pub fn widening_costs_only_the_entries(timing: PinTiming, setup: Time, hold: Time) -> PinTiming {
+  spec entries =
+    grid_math.entry_count(timing.tables.setup) + grid_math.entry_count(timing.tables.hold)
+  spec names = timing.pin.cell.size + timing.pin.name.size
+
+  claim if setup.units + hold.units >= 0 { cost.steps() <= 20 * entries + names }
+
   timing.with_margins(setup, hold)
 }
 
