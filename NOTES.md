@@ -1,7 +1,7 @@
 # Notes
 
 ## Open questions about the spec
-- **Should negative margins be refused if they'd make a window end before it starts?** The ticket allows any margin whose entries fit in a time, but rules 4 and 5 forbid such a window. The rules are kept, so those margins are refused, as `load` would reject the edited tables. As with a load, one bad corner is enough, even at slews that a design never reaches. To allow them, the owner would have to say what such a window means, and what a check against it does.
+None.
 
 ## Rules that must always hold
 1. My setup and hold are the bilinear interpolation of my tables, and rounding never makes the window narrower than that.
@@ -39,5 +39,7 @@
 - Margins give a new pin with the same cell and name, without calling the lookup. Each may be positive, zero or negative, and is added to every entry of its table, so later margins add to earlier ones.
 - A pin with margins reports the same worst slews and clamping as the pin that it came from.
 - Margins are refused if an entry plus its margin is beyond what a time can hold, or if a window would end before it starts. The refusal names the pin, and only the first reason: the setup table, then the hold table, and then their sum, at the slews that a load would report.
+- One corner is enough to refuse margins, even at slews that a design never reaches.
+- Margins that add up to zero or more take time that grows only with the number of entries. Others may take as long as a load.
 - Each pair of margins is judged when it's added, so a pair is refused even if a later one would make up for it.
 - A new version of the package needs no change to a caller, or to the record in its saved/ folder. So the public types stay in the files that declare them, and their aliases keep their wording.

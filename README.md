@@ -99,7 +99,7 @@ A refusal's `problem` is the first of these that applies.
 | `hold_out_of_range` | The same, for the hold table. |
 | `ends_before_start(slews)` | With the margins, the exact setup + hold would be negative at those slews, so `load` would reject such tables too. This only happens if the two margins add up to less than zero. |
 
-Adding margins copies the tables and checks their sum again, so it takes about as long as a load. Queries on the new pin do no extra work.
+Adding margins copies the tables. If the two add up to zero or more, that's all, so the time grows only with the number of entries. Otherwise it checks the tables' sum again, and takes about as long as a load. Queries on the new pin do no extra work.
 
 ## Floats
 Round a float toward a violation, so that rounding it can't hide one. Each call returns none if the float isn't finite or doesn't fit.
@@ -134,6 +134,7 @@ For all tables, slews, edges, ranges and margins:
 - Margins give a pin with the same cell and name. At any slews, its setup and hold are the old pin's plus their margins. So each end of a window moves by exactly its own margin, and the window is refused only if a `Time` can't hold the result.
 - If the old pin and the new one both give a worst window, each end differs by exactly its own margin, and the slews and clamping are the same. All that's proved above of windows and checks holds for the new pin too.
 - Margins are refused exactly when an entry plus its margin doesn't fit in a `Time`, or the exact setup + hold plus both margins is negative at some slews. The refusal has your pin and the first problem.
+- If the margins add up to zero or more, adding them takes at most 20 steps for each table entry, and one for each byte of the pin's names. A step is about one pass of a loop.
 - The package's own code never panics, even by running out of stack in a recursion, so your function can make any of the five calls under a plain `claim never panics`. `window`, `worst_window`, `check` and `with_margins` always end, and so does `load` if your lookup does.
 
 **Where the proofs stop.**

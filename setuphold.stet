@@ -429,7 +429,11 @@ pub fn PinTiming.with_margins(self, setup: Time, hold: Time) -> PinTiming fails 
     hold: grid_math.shifted(@tables.hold, hold) else fail @margins_refused(:hold_out_of_range),
   }
 
-  if inversion.find(tables.setup, tables.hold) is some(slews) {
+  // Only a narrower window can be inverted, and looking for that takes as long as a load.
+  if i128(setup.units) + hold.units >= 0 {
+    proof shift.widening_always_has_room(setup.units + hold.units, @tables.setup, @tables.hold)
+    proof shift.room_decides_inversion(@tables.setup, setup, @tables.hold, hold)
+  } else if inversion.find(tables.setup, tables.hold) is some(slews) {
     fail @margins_refused(:ends_before_start(slews))
   }
 

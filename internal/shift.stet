@@ -64,6 +64,10 @@ pub proof fn room_decides_inversion(
 ) {
   require grid_math.is_well_formed(setup), grid_math.is_well_formed(hold)
 
+  // The prover infers these in this project, and doesn't in an importer's.
+  require Int.min_value() <= setup_margin.units <= Int.max_value()
+  require Int.min_value() <= hold_margin.units <= Int.max_value()
+
   spec margin = setup_margin.units + hold_margin.units
 
   claim if grid_math.shifted(setup, setup_margin) is some(new_setup)

@@ -37,11 +37,15 @@ fn expect_narrow_checks_are_quick(timing: PinTiming, peak: Slews) {
   }
 }
 
-// The margins add up to 0, so the window is closed at nearly every corner. That's the slowest case,
-// since each of those is tested exactly.
+// Both ways give margins that add up to 0, so the window is closed at nearly every corner. The
+// second is the slowest case, since it ends by narrowing the window, and each of those is tested
+// exactly.
 fn expect_margins(timing: PinTiming, peak: Slews) {
-  window = timing.with_margins(setup: 0.25, hold: -0.25).window(peak, edge: 0)
-  if window.start != -1.25 or window.end != 0.75 { fail WrongWindow { window } }
+  at_once = timing.with_margins(setup: 0.25, hold: -0.25)
+  in_turn = timing.with_margins(setup: 0.25, hold: 0).with_margins(setup: 0, hold: -0.25)
+  for window in [at_once.window(peak, edge: 0), in_turn.window(peak, edge: 0)] {
+    if window.start != -1.25 or window.end != 0.75 { fail WrongWindow { window } }
+  }
 }
 
 fn main() {
