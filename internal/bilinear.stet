@@ -39,6 +39,8 @@ pub fn Corners.interpolate(self, row: Position, column: Position) -> Int {
 
   partial = @divide_by_column(row, column).quotient
   value = ceil_div(partial, row.span)
+
+  // The second division stays within the corners too, and the two round up just as one would.
   proof ceiling_is_within(partial, row.span, value, @smallest(), @largest())
   proof ceilings_compose(@weighted_sum(row, column), column.span, partial, row.span, value)
   Int(value)

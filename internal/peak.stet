@@ -55,6 +55,7 @@ pub fn find(table: Table, data_range: Range, clock_range: Range) -> Slews {
   var best = Slews { data: data_range.low, clock: clock_range.low }
   var best_patch = grid_math.patch_at(table, best)
   for row, data in data_slews {
+    // The best is a corner that's been tried, and its patch is kept beside it.
     invariant best_patch == grid_math.patch_at(table, best)
     invariant is_in(best.data, data_range) and is_in(best.clock, clock_range)
     invariant (row == 0 and best == Slews { data: data_range.low, clock: clock_range.low })

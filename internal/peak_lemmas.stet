@@ -161,6 +161,8 @@ proof fn corners_are_enough(
     data_step_is_no_worse(table, data_range, other)
     corner = uphill_by_clock(table, clock_range, side)
     clock_step_is_no_worse(table, clock_range, side)
+
+    // That corner was tried, so it doesn't beat the best.
     prove xs.has(corner.data) and ys.has(corner.clock)
     not_beating_is_transitive(table, other, side, corner)
     not_beating_is_transitive(table, other, corner, best)

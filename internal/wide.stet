@@ -10,7 +10,6 @@ pub spec fn value(n: U128) -> Int { n.high * (1 << 64) + n.low }
 pub fn mul_add(a: u64, b: u64, c: u64 = 0, d: u64 = 0) -> U128 {
   claim value(result) == a * b + c + d
 
-  prove a * b <= 0xffff_ffff_ffff_ffff * 0xffff_ffff_ffff_ffff
   partial = u128.mul_wide(a, b).checked_add(U128 { low: c }) else never
   partial.checked_add(U128 { low: d }) else never
 }
