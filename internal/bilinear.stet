@@ -37,12 +37,31 @@ pub fn Corners.interpolate(self, row: Position, column: Position) -> Int {
   claim (result - 1) * area < @weighted_sum(row, column) <= result * area
   claim @smallest() <= result <= @largest()
 
-  partial = @divide_by_column(row, column).quotient
-  value = ceil_div(partial, row.span)
+  top = blend(@top_left, @top_right, column)
+  bottom = blend(@bottom_left, @bottom_right, column)
 
-  // The second division stays within the corners too, and the two round up just as one would.
-  proof ceiling_is_within(partial, row.span, value, @smallest(), @largest())
-  proof ceilings_compose(@weighted_sum(row, column), column.span, partial, row.span, value)
+  // The whole parts and the fractions are weighed apart, since together they can need 192 bits.
+  wholes = weigh(top.whole, bottom.whole, row)
+  rests = weigh(top.rest, bottom.rest, row)
+  fractions = ceil_div(rests, column.span)
+  prove wholes * column.span + rests == @weighted_sum(row, column)
+  proof sum_is_within_corners(self, row, column)
+  proof ceiling_is_within(
+    @weighted_sum(row, column),
+    column.span,
+    wholes + fractions,
+    @smallest() * row.span,
+    @largest() * row.span,
+  )
+  value = ceil_div(wholes + fractions, row.span)
+  proof ceiling_is_within(wholes + fractions, row.span, value, @smallest(), @largest())
+  proof ceilings_compose(
+    @weighted_sum(row, column),
+    column.span,
+    wholes + fractions,
+    row.span,
+    value,
+  )
   Int(value)
 }
 
@@ -52,39 +71,25 @@ pub fn Corners.excess(self, row: Position, column: Position) -> U128 {
   claim wide.value(result)
     == @interpolate(row, column) * (row.span * column.span) - @weighted_sum(row, column)
 
-  // Each of `interpolate`'s two divisions rounds up by less than its divisor.
-  Partial { quotient, rests } = @divide_by_column(row, column)
-  wide.mul_add(ceil_excess(quotient, row.span), u64(column.span), ceil_excess(rests, column.span))
-}
-
-// `quotient` is the weighted sum divided by the column's span, and rounded up. `rests` is the part
-// of the sum that needed rounding.
-data Partial { quotient: i128, rests: i128 }
-
-inline fn Corners.divide_by_column(self, row: Position, column: Position) -> Partial {
-  spec sum = @weighted_sum(row, column)
-
-  claim (result.quotient - 1) * column.span < sum <= result.quotient * column.span
-  claim @smallest() * row.span <= result.quotient <= @largest() * row.span
-  claim result.quotient * column.span - sum == ceil_excess(result.rests, column.span)
-
+  // These are `interpolate`'s steps. Sharing them in a helper slows an importer's proofs down.
   top = blend(@top_left, @top_right, column)
   bottom = blend(@bottom_left, @bottom_right, column)
-
-  // The whole parts and the fractions are weighed apart, since together they can need 192 bits.
   wholes = weigh(top.whole, bottom.whole, row)
   rests = weigh(top.rest, bottom.rest, row)
   fractions = ceil_div(rests, column.span)
-  prove wholes * column.span + rests == sum
+  prove wholes * column.span + rests == @weighted_sum(row, column)
   proof sum_is_within_corners(self, row, column)
   proof ceiling_is_within(
-    sum,
+    @weighted_sum(row, column),
     column.span,
     wholes + fractions,
     @smallest() * row.span,
     @largest() * row.span,
   )
-  Partial { quotient: wholes + fractions, rests }
+
+  // Each of its two divisions rounds up by less than its divisor.
+  row_excess = ceil_excess(wholes + fractions, row.span)
+  wide.mul_add(row_excess, u64(column.span), ceil_excess(rests, column.span))
 }
 
 // The number `whole + rest / span`, for some Position's span.
