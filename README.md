@@ -2,7 +2,7 @@
 
 A Stet package that computes the window around a clock edge in which a flip-flop's data must be stable. You supply a lookup for a pin's setup and hold tables, each indexed by data slew and clock slew. The package interpolates both bilinearly, clamps a slew that's beyond an axis to that axis's end, and returns the window from edge − setup to edge + hold. Given ranges of slew and clock arrival, it also finds the worst window, and checks your data against it. You can add setup and hold margins to a pin without loading it again.
 
-Add it to your program with `stet add PATH/TO/THIS/FOLDER chip/setuphold`. Your first `stet prove` or `stet release` proves some of the package's claims again, which takes about 15 seconds.
+Add it to your program with `stet add PATH/TO/THIS/FOLDER chip/setuphold`. Your first `stet prove` or `stet release` proves some of the package's claims again, which takes about 25 seconds.
 
 ```stet
 import chip/setuphold { Pin, PinTables, Range, Ranges, Slews, Table }
@@ -135,15 +135,22 @@ For all tables, slews, edges, ranges and margins:
 - If the old pin and the new one both give a worst window, each end differs by exactly its own margin, and the slews and clamping are the same. All that's proved above of windows and checks holds for the new pin too.
 - Margins are refused exactly when an entry plus its margin doesn't fit in a `Time`, or the exact setup + hold plus both margins is negative at some slews. The refusal has your pin and the first problem.
 - If the margins add up to zero or more, adding them takes at most 20 steps for each table entry, and one for each byte of the pin's names. A step is about one pass of a loop.
-- The package's own code never panics, even by running out of stack in a recursion, so your function can make any of the five calls under a plain `claim never panics`. `window`, `worst_window`, `check` and `with_margins` always end, and so does `load` if your lookup does.
+- The package's own code never panics, and none of the five calls reaches a recursion, so they meet a plain `claim never panics` if your lookup does.
+- `window`, `worst_window`, `check` and `with_margins` always end, and so does `load` if your lookup does.
 
 **Where the proofs stop.**
 - Nothing is proved about your lookup's code. `load` is proved with two stand-ins for it, in proved.stet: one reads a Map, and the other may return anything or fail.
 - The proofs rely on the claims of Stet's standard library, and don't cover running out of memory.
 
 ## What's checked in other ways
-- **The compiler** refuses a lookup that changes your library, except in a web page, and code that builds or edits a `PinTiming` by hand. test/misuse.sh checks that it still does, and that a lookup which only reads is accepted. The compiler also checks that interpolating a value never allocates, and that `with_margins` only reads the old pin. A `PinTiming` doesn't keep your lookup, so nothing can call it again.
+- **The compiler** refuses a lookup that changes your library, except in a web page, and code that builds or edits a `PinTiming` by hand, or reads one from JSON. test/misuse.sh checks that it still does, and that a lookup which only reads is accepted. The compiler also checks that interpolating a value never allocates, and that `with_margins` only reads the old pin. A `PinTiming` doesn't keep your lookup, so nothing can call it again.
 - **Only tested:** the wording of messages, including the pin's name in them; that a `PinTiming` doesn't see later changes to the library; and that a program which imports the package can be proved and released. For that, test/readme.sh releases and runs the example above, and test/importer.sh proves a caller that relies on all five calls, each in a new project. The package is also compared with a slow model on 2,000 random pairs of small tables, and so are the queries over ranges, where the model tries every femtosecond. Margins are compared with it on 1,000 pairs. How a query's time grows is only tested too: test/large.stet runs the widest ranges on a million entries, and 100,000 narrow checks on an axis of a million points. It adds margins to those tables too.
-- **Measured by hand:** the times for a load, a window, a check and margins. No test checks them.
+- **Also only tested,** each in a new project:
+  - test/never_panics.sh releases a program that claims never to panic in any of the five calls.
+  - test/exports.sh releases a library for Python, Rust and Go, and calls it from Python.
+  - test/plain_types.sh exports every type but `PinTiming`, and reads drawn values of each back from JSON.
+  - test/floats.sh follows "Floats", and checks in up to 10,000 random cases that rounding never adds to a slack. Its axes need no rounding.
+  - test/saved_types.sh releases a caller that saved the package's types under an older version.
+- **Measured by hand:** the times for a load, a window, a check and margins. No test checks them, except that test/sweep.stet has 10 seconds for a load and 1,000 pairs of margins on long crossed axes.
 
 No rule is left to a check at run time. To run everything, use `stet prove --thorough` and then `stet test --thorough --scripts`.

@@ -1,4 +1,5 @@
 # Reviews
+These have since been mended or settled: the second review's items 1 and 3 and the JSON in its item 5, and the first review's items 1 and 2 and the widening margins in its item 4. The rest stay as they are.
 
 ## 2027-01-07, a second look, at how callers use the package
 **No bug found.** The four items in the earlier review, below, are still open.

@@ -77,6 +77,8 @@ pub fn Corners.excess(self, row: Position, column: Position) -> U128 {
   wholes = weigh(top.whole, bottom.whole, row)
   rests = weigh(top.rest, bottom.rest, row)
   fractions = ceil_div(rests, column.span)
+
+  // The parts make up the sum, so `wholes + fractions` is within the corners, and can't overflow.
   prove wholes * column.span + rests == @weighted_sum(row, column)
   proof sum_is_within_corners(self, row, column)
   proof ceiling_is_within(
