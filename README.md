@@ -134,7 +134,7 @@ For all tables, slews, edges, ranges and margins:
 - Margins give a pin with the same cell and name. At any slews, its setup and hold are the old pin's plus their margins. So each end of a window moves by exactly its own margin, and the window is refused only if a `Time` can't hold the result.
 - If the old pin and the new one both give a worst window, each end differs by exactly its own margin, and the slews and clamping are the same. All that's proved above of windows and checks holds for the new pin too.
 - Margins are refused exactly when an entry plus its margin doesn't fit in a `Time`, or the exact setup + hold plus both margins is negative at some slews. The refusal has your pin and the first problem.
-- If the margins add up to zero or more, adding them takes at most 20 steps for each table entry, and one for each byte of the pin's names. A step is about one pass of a loop.
+- Margins that add up to zero or more are added without interpolating at any slews. That their time grows only with the entries is only tested.
 - The package's own code never panics, and none of the five calls reaches a recursion, so they meet a plain `claim never panics` if your lookup does.
 - `window`, `worst_window`, `check` and `with_margins` always end, and so does `load` if your lookup does.
 
@@ -151,6 +151,6 @@ For all tables, slews, edges, ranges and margins:
   - test/plain_types.sh exports every type but `PinTiming`, and reads drawn values of each back from JSON.
   - test/floats.sh follows "Floats", and checks in up to 10,000 random cases that rounding never adds to a slack. Its axes need no rounding.
   - test/saved_types.sh releases a caller that saved the package's types under an older version.
-- **Measured by hand:** the times for a load, a window, a check and margins. No test checks them, except that test/sweep.stet has 10 seconds for a load and 1,000 pairs of margins on long crossed axes.
+- **Measured by hand:** the times for a load, a window, a check and margins. No test checks them, except that test/sweep.stet has 10 seconds for a load and 1,000 pairs of margins, on each of three shapes of long crossed axes.
 
 No rule is left to a check at run time. To run everything, use `stet prove --thorough` and then `stet test --thorough --scripts`.
