@@ -16,30 +16,12 @@ None.
 10. A margin moves its own end of every window by exactly that much, and leaves the other end where it was.
 11. Adding margins never changes the pin that I started from.
 12. The only way to get a loaded pin is to load it, or to add margins to one.
+13. A new version of the package needs no change to my code, or to the record in my saved/ folder.
 
 ## Other rules
-- The formula decides the signs. A negative setup puts the window after the edge and a negative hold puts it before, although SPEC.md's opening says "after" of a negative hold.
-- One bad corner rejects the whole pin, even at slews that a design never reaches.
-- Times are nanoseconds, to the femtosecond, so a caller has to round anything finer. README.md says which way.
-- Tables have no size limit.
-- Only a pin's first problem is reported. The setup table is checked first, then the hold table, and then their sum.
-- Within a table, the data slew axis is checked first, then the clock slew axis, then the number of rows, and then each row from the top.
-- A window that would end before it starts is reported at a data slew and a clock slew from the two tables' axes. It's the smallest such data slew, and then the smallest clock slew.
+- One bad corner is enough to reject a pin or refuse its margins, even at slews that a design never reaches. It's reported at a data slew and a clock slew from the two tables' axes: the smallest such data slew, and then the smallest clock slew.
+- A load or a pair of margins reports only its first problem: the setup table's, then the hold table's, and then their sum's. Within a table, a load checks the data slew axis, the clock slew axis, the number of rows, and then each row from the top.
 - Indexes and rows in messages count from 0.
-- A slew can be negative, on an axis or in a query, and is treated like any other number.
-- A `PinTiming` has its own copy of the tables, so it doesn't see later changes to the library.
-- A range includes both of its ends, which may be equal or negative.
-- The worst setup and the worst hold are found apart. Each comes with the slews, within the ranges, at which its exact value is largest before rounding. A tie goes to the smallest data slew, and then the smallest clock slew.
-- A slew's range is clamped if any of it is beyond that axis of either table. An axis's end isn't beyond it, and an axis with one point never counts.
-- A worst window's time may grow with the number of table entries that the ranges cover, but not with their width.
-- The setup slack is the worst window's start minus the settling time, and the hold slack is the next change minus its end. Only a negative slack is a violation.
+- A slew can be negative, on an axis or in a query, and a range's ends can be negative or equal.
 - Data that next changes before it settles isn't refused, and its slacks are worked out as usual.
-- A range whose low end is above its high end is refused. Only the first is reported, in the order data slew, clock slew, edge.
-- Otherwise a worst window or a check is refused only if an end of the worst window, or a slack, is beyond what a time can hold. Every refusal names the pin.
-- Margins give a new pin with the same cell and name, without calling the lookup. Each may be positive, zero or negative, and is added to every entry of its table, so later margins add to earlier ones.
-- A pin with margins reports the same worst slews and clamping as the pin that it came from.
-- Margins are refused if an entry plus its margin is beyond what a time can hold, or if a window would end before it starts. The refusal names the pin, and only the first reason: the setup table, then the hold table, and then their sum, at the slews that a load would report.
-- One corner is enough to refuse margins, even at slews that a design never reaches.
-- Margins that add up to zero or more take time that grows only with the number of entries. Others may take as long as a load.
 - Each pair of margins is judged when it's added, so a pair is refused even if a later one would make up for it.
-- A new version of the package needs no change to a caller, or to the record in its saved/ folder. So the public types stay in the files that declare them, and their aliases keep their wording.
