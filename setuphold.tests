@@ -1,5 +1,4 @@
-const d_pin = Pin { cell: "DFF_X1", name: "D" }
-const mid_slews = Slews { data: 0.2, clock: 0.4 }
+import ./tests/samples { constant_timing, d_pin, earliest, latest, mid_slews, scalar, timing_of }
 
 const sample = PinTables {
   setup: Table {
@@ -12,16 +11,6 @@ const sample = PinTables {
     clock_slews: [0.0, 0.8],
     values: [[0.04, 0.08], [0.00, 0.02], [-0.04, -0.02]],
   },
-}
-
-fn scalar(value: Time) -> Table {
-  Table { data_slews: [0], clock_slews: [0], values: [[value]] }
-}
-
-fn timing_of(tables: PinTables) -> PinTiming { load(d_pin, _ => tables) }
-
-fn constant_timing(setup: Time, hold: Time) -> PinTiming {
-  timing_of(PinTables { setup: scalar(setup), hold: scalar(hold) })
 }
 
 fn rejection_of(tables: PinTables) -> Text {
@@ -56,8 +45,6 @@ test "a negative hold puts the whole window before the edge" {
 
 test "a window that a Time can't hold is refused" {
   timing = constant_timing(setup: 1, hold: 1)
-  earliest = Time.units(Int.min_value())
-  latest = Time.units(Int.max_value())
   expect timing.window(mid_slews, earliest + 1).start == earliest
   expect timing.window(mid_slews, latest - 1).end == latest
 
@@ -66,9 +53,6 @@ test "a window that a Time can't hold is refused" {
 }
 
 test "a negative setup or hold can push the window out of range on the other side" {
-  earliest = Time.units(Int.min_value())
-  latest = Time.units(Int.max_value())
-
   after = constant_timing(setup: -1, hold: 1)
   expect after.window(mid_slews, latest - 1).start == latest
   expect refusal_of(after, latest) == OutOfRange { pin: d_pin, edge: latest }

@@ -1,3 +1,5 @@
+import /tests/samples { earliest, latest }
+
 const slews: List<Time> = [0.01, 0.5, 1.5]
 
 test "a slew inside the axis falls between its two neighbors" {
@@ -16,7 +18,7 @@ test "an axis of one point has only that position" (slew: Time) {
 }
 
 test "an axis can span every Time" {
-  position = locate([Time.units(Int.min_value()), Time.units(Int.max_value())], 0)
+  position = locate([earliest, latest], 0)
   expect position.offset == 0x8000_0000_0000_0000 and position.span == 0xffff_ffff_ffff_ffff
 }
 

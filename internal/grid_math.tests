@@ -1,3 +1,5 @@
+import /tests/samples { earliest, latest, scalar }
+
 const sample = Table {
   data_slews: [0.1, 0.5, 1.5],
   clock_slews: [0.2, 1.0],
@@ -28,23 +30,21 @@ test "each axis is clamped by itself" {
 }
 
 test "the widest table doesn't overflow" {
-  least = Time.units(Int.min_value())
-  most = Time.units(Int.max_value())
   saddle = Table {
-    data_slews: [least, most],
-    clock_slews: [least, most],
-    values: [[least, most], [most, least]],
+    data_slews: [earliest, latest],
+    clock_slews: [earliest, latest],
+    values: [[earliest, latest], [latest, earliest]],
   }
 
   expect at(saddle, 0, 0) == 0
-  expect at(saddle, least, 123) == 123
-  expect at(saddle, least, most) == most and at(saddle, most, most) == least
+  expect at(saddle, earliest, 123) == 123
+  expect at(saddle, earliest, latest) == latest and at(saddle, latest, latest) == earliest
 }
 
 test "a table of one entry gives it for any slews" (slews: Slews) {
-  scalar = Table { data_slews: [0], clock_slews: [0], values: [[-0.25]] }
-  expect first_flaw(scalar) is none
-  expect value_at(scalar, slews) == -0.25
+  table = scalar(-0.25)
+  expect first_flaw(table) is none
+  expect value_at(table, slews) == -0.25
 }
 
 test "an axis has to have points that strictly increase" {
@@ -93,9 +93,7 @@ test "shifting a table moves every entry, and neither axis" {
 }
 
 test "a table can be shifted until its largest or smallest entry reaches the end of a Time" {
-  least = Time.units(Int.min_value())
-  most = Time.units(Int.max_value())
-  expect shifted(sample, most - 0.5) is some(raised) and raised.values[2][0] == most
-  expect shifted(sample, least + 0.4) is some(lowered) and lowered.values[2][1] == least
-  expect shifted(sample, each(most - 0.499999, least + 0.399999)) is none
+  expect shifted(sample, latest - 0.5) is some(raised) and raised.values[2][0] == latest
+  expect shifted(sample, earliest + 0.4) is some(lowered) and lowered.values[2][1] == earliest
+  expect shifted(sample, each(latest - 0.499999, earliest + 0.399999)) is none
 }

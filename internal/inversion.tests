@@ -1,3 +1,5 @@
+import /tests/samples { earliest, latest }
+
 fn by_data_slew(slews: [Time], values: [Time]) -> Table {
   Table { data_slews: slews, clock_slews: [0], values: values.map(value => [value]) }
 }
@@ -76,7 +78,7 @@ test "two fractions are added before they're judged" {
 }
 
 test "the smallest dip in the widest tables is seen" {
-  widest: List<Time> = [Time.units(Int.min_value()), Time.units(Int.max_value())]
+  widest: List<Time> = [earliest, latest]
   rising = Table { data_slews: widest, clock_slews: widest, values: [[0, 0], [0, 0.000001]] }
   falling = Table { ..rising, values: [[0, 0], [0, -0.000001]] }
 

@@ -1,5 +1,4 @@
-const earliest = Time.units(Int.min_value())
-const latest = Time.units(Int.max_value())
+import /tests/samples { earliest, latest }
 
 const hill = Table {
   data_slews: [1, 3, 5],

@@ -1,7 +1,6 @@
 // Runs checks and adds margins on large tables, in an optimized build.
-import setuphold { Pin, PinTables, PinTiming, Range, Ranges, Slews, Table, Time, Window }
-
-const pin = Pin { cell: "DFF_X1", name: "D" }
+import setuphold { PinTables, PinTiming, Range, Ranges, Slews, Table, Time, Window }
+import /tests/samples { d_pin, earliest, latest }
 
 data WrongAnswer { setup_slews: Slews }
 data WrongWindow { window: Window }
@@ -17,7 +16,7 @@ fn timing_of(rows: Size, columns: Size) -> PinTiming {
     values,
   }
 
-  setuphold.load(pin, _ => PinTables { setup: table, hold: table })
+  setuphold.load(d_pin, _ => PinTables { setup: table, hold: table })
 }
 
 fn expect_peak(timing: PinTiming, range: Range, peak: Slews) {
@@ -49,7 +48,7 @@ fn expect_margins(timing: PinTiming, peak: Slews) {
 }
 
 fn main() {
-  every_time = Range { low: Time.units(Int.min_value()), high: Time.units(Int.max_value()) }
+  every_time = Range { low: earliest, high: latest }
   square = timing_of(1000, 1000)
   expect_peak(square, every_time, Slews { data: 500, clock: 500 })
   expect_margins(square, Slews { data: 500, clock: 500 })

@@ -3,9 +3,9 @@ import json { Json }
 import setuphold {
   Check, MarginsRefused, OutOfRange, Pin, PinTables, Range, Ranges, Refused, Rejected, Slews, Table,
 }
+import ./samples { d_pin, scalar, timing_of }
 
-const pin = Pin { cell: "DFF_X1", name: "D" }
-const flat = Table { data_slews: [0], clock_slews: [0], values: [[0.1]] }
+const flat = scalar(0.1)
 
 data Report is Json {
   pin: Pin,
@@ -17,12 +17,12 @@ data Report is Json {
 }
 
 fn rejection_of(tables: PinTables) -> Rejected? {
-  _ = setuphold.load(pin, _ => tables) catch Rejected(rejected) { return rejected }
+  _ = timing_of(tables) catch Rejected(rejected) { return rejected }
   none
 }
 
 fn report_for(reported: Pin) -> Report? {
-  timing = setuphold.load(pin, _ => PinTables { setup: flat, hold: flat })
+  timing = timing_of(PinTables { setup: flat, hold: flat })
   range = Range { low: 0.2, high: 0.4 }
   ranges = Ranges { data_slew: range, clock_slew: range, edge: range }
   repeated = Table { ..flat, clock_slews: [1, 1], values: [[0, 0]] }
@@ -30,24 +30,25 @@ fn report_for(reported: Pin) -> Report? {
     pin: reported,
     check: timing.check(ranges, settles: 0, next_change: 1),
     rejected: try rejection_of(PinTables { setup: repeated, hold: flat }),
-    out_of_range: OutOfRange { pin, edge: 9223372036854.775807 },
-    refused: Refused { pin, reason: :reversed_range(:edge) },
+    out_of_range: OutOfRange { pin: d_pin, edge: 9223372036854.775807 },
+    refused: Refused { pin: d_pin, reason: :reversed_range(:edge) },
     margins_refused: MarginsRefused {
-      pin,
+      pin: d_pin,
       problem: :ends_before_start(Slews { data: 0.5, clock: 1 }),
     },
   }
 }
 
 test "a report is read back equal, even if its pin's names have a slash" {
-  report = try report_for(each(pin, Pin { cell: "A/B", name: "C" }, Pin { cell: "A", name: "B/C" }))
+  report =
+    try report_for(each(d_pin, Pin { cell: "A/B", name: "C" }, Pin { cell: "A", name: "B/C" }))
   expect json.decode<Report>(json.encode(report)) == report
 }
 
 test "a pin and each refusal are written as their parts" {
-  report = try report_for(pin)
+  report = try report_for(d_pin)
   start = `{"pin":{"cell":"DFF_X1","name":"D"},`
-  expect json.encode(pin) == `{"cell":"DFF_X1","name":"D"}`
+  expect json.encode(d_pin) == `{"cell":"DFF_X1","name":"D"}`
   expect json.encode(report.rejected)
     == start + `"problem":{"bad_setup_table":{"not_increasing":["clock_slew",1]}}}`
   expect json.encode(report.out_of_range) == start + `"edge":9223372036854.775807}`

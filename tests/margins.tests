@@ -1,38 +1,13 @@
 // Margins, as an importer sees them.
 import setuphold {
-  MarginProblem, MarginsRefused, Pin, PinTables, PinTiming, Range, Ranges, Slews, Table, Time,
-  Window, WorstWindow,
+  MarginProblem, MarginsRefused, Pin, PinTables, PinTiming, Slews, Table, Time, Window, WorstWindow,
 }
-
-const pin = Pin { cell: "DFF_X1", name: "D" }
-const earliest = Time.units(Int.min_value())
-const latest = Time.units(Int.max_value())
-const mid_slews = Slews { data: 0.2, clock: 0.4 }
-
-// Setup + hold is smallest at (0.5, 1.0), where it's 0.08.
-const dff = PinTables {
-  setup: Table {
-    data_slews: [0.1, 0.3, 0.5],
-    clock_slews: [0.2, 0.6, 1.0],
-    values: [[0.10, 0.08, 0.06], [0.14, 0.20, 0.10], [0.16, 0.12, 0.08]],
-  },
-  hold: Table {
-    data_slews: [0.1, 0.5],
-    clock_slews: [0.2, 0.4, 0.8],
-    values: [[0.02, 0.06, 0.03], [-0.02, 0.01, 0.00]],
-  },
-}
-
-fn scalar(value: Time) -> Table {
-  Table { data_slews: [0], clock_slews: [0], values: [[value]] }
-}
-
-fn timing_of(tables: PinTables) -> PinTiming { setuphold.load(pin, _ => tables) }
+import ./samples { d_pin, dff, earliest, latest, mid_slews, scalar, timing_of, usual }
 
 // Returns why the margins were refused, and expects the refusal to name the pin.
 fn problem_of(timing: PinTiming, setup: Time, hold: Time) -> MarginProblem? {
   _ = timing.with_margins(setup, hold) catch MarginsRefused(refused) {
-    expect refused.pin == pin
+    expect refused.pin == d_pin
     return refused.problem
   }
 
@@ -49,9 +24,9 @@ port Cells {
 
 test "margins give a new pin, without changing the old one or calling the lookup again" {
   Cells.find.answer_next(some(dff))
-  timing = setuphold.load(pin, wanted => Cells.find(wanted))
+  timing = setuphold.load(d_pin, wanted => Cells.find(wanted))
   aged = timing.with_margins(setup: 0.02, hold: 0.005)
-  expect aged.pin == pin
+  expect aged.pin == d_pin
   expect aged.window(mid_slews, edge: 10)
     == Window { start: 9.85, end: 10.0525, setup: 0.15, hold: 0.0525 }
   expect timing.window(mid_slews, edge: 10)
@@ -74,13 +49,7 @@ test "margins add up" {
 test "the worst window and the check use the margins" {
   timing = timing_of(dff)
   aged = timing.with_margins(setup: 0.02, hold: 0.005)
-  ranges = Ranges {
-    data_slew: Range { low: 0.2, high: 0.4 },
-    clock_slew: Range { low: 0.3, high: 0.8 },
-    edge: Range { low: 9.98, high: 10.02 },
-  }
-
-  expect aged.worst_window(ranges) == WorstWindow {
+  expect aged.worst_window(usual) == WorstWindow {
     start: 9.76,
     end: 10.0725,
     setup: 0.22,
@@ -91,10 +60,10 @@ test "the worst window and the check use the margins" {
     is_clock_slew_clamped: false,
   }
 
-  after = aged.check(ranges, settles: 9.77, next_change: 10.08)
+  after = aged.check(usual, settles: 9.77, next_change: 10.08)
   expect (after.setup_slack, after.hold_slack, after.violated) == (-0.01, 0.0075, :setup)
 
-  before = timing.check(ranges, settles: 9.77, next_change: 10.08)
+  before = timing.check(usual, settles: 9.77, next_change: 10.08)
   expect (before.setup_slack, before.hold_slack, before.violated) == (0.01, 0.0125, :neither)
 }
 
@@ -162,10 +131,10 @@ test "each pair of margins is judged with the ones before it" {
 }
 
 test "a refusal's message names the pin, and the table or the slews" {
-  expect "{MarginsRefused { pin, problem: :setup_out_of_range }}"
+  expect "{MarginsRefused { pin: d_pin, problem: :setup_out_of_range }}"
     == "pin DFF_X1/D's setup table would be beyond the range of a Time with its margin"
-  expect "{MarginsRefused { pin, problem: :hold_out_of_range }}"
+  expect "{MarginsRefused { pin: d_pin, problem: :hold_out_of_range }}"
     == "pin DFF_X1/D's hold table would be beyond the range of a Time with its margin"
-  expect "{MarginsRefused { pin, problem: inverted_at(0.5, 1) }}"
+  expect "{MarginsRefused { pin: d_pin, problem: inverted_at(0.5, 1) }}"
     == "pin DFF_X1/D's margins would make its window end before it starts, at data slew 0.500000 ns and clock slew 1.000000 ns"
 }

@@ -5,11 +5,10 @@
 // matters in most of them.
 import random
 import setuphold {
-  MarginsRefused, Pin, PinTables, PinTiming, Range, Ranges, Rejected, Slews, Table, Time, Window,
+  MarginsRefused, PinTables, PinTiming, Range, Ranges, Rejected, Slews, Table, Time, Window,
   WorstWindow,
 }
-
-const pin = Pin { cell: "DFF_X1", name: "D" }
+import ./samples { d_pin, timing_of }
 
 // Axis points are below this many femtoseconds.
 const extent = 9
@@ -89,8 +88,8 @@ fn random_tables(edit rng: random.Rng) -> PinTables {
 
 // Returns true if the tables were accepted.
 fn check_against_model(tables: PinTables, edge: Time) -> Bool {
-  timing = setuphold.load(pin, _ => tables) catch Rejected(rejected) {
-    expect rejected.pin == pin
+  timing = timing_of(tables) catch Rejected(rejected) {
+    expect rejected.pin == d_pin
     expect rejected.problem is :ends_before_start(slews) and is_inverted(tables, slews)
     return false
   }
@@ -202,7 +201,7 @@ test "worst windows and checks agree with trying every slew and edge in the rang
   var rng = random.new(2), accepted = 0
   for _ in 0..rounds {
     tables = random_tables(edit rng)
-    timing = setuphold.load(pin, _ => tables) catch Rejected(_) { continue }
+    timing = timing_of(tables) catch Rejected(_) { continue }
     accepted += 1
     for _ in 0..3 { check_ranges_against_model(timing, random_ranges(edit rng)) }
   }
@@ -252,13 +251,13 @@ test "margins are refused, or add up and move every window, as the model says" {
   var rng = random.new(3), accepted = 0, refused = 0
   for _ in 0..1000 {
     tables = random_tables(edit rng)
-    loaded = setuphold.load(pin, _ => tables) catch Rejected(_) { continue }
+    loaded = timing_of(tables) catch Rejected(_) { continue }
     var adjusted = loaded, total = Margins { setup: 0, hold: 0 }
     for _ in 0..3 {
       (setup, hold) = (Time.units(rng.below(9) - 5), Time.units(rng.below(9) - 4))
       next_total = Margins { setup: total.setup + setup, hold: total.hold + hold }
       adjusted = adjusted.with_margins(setup, hold) catch MarginsRefused(refusal) {
-        expect refusal.pin == pin
+        expect refusal.pin == d_pin
         expect refusal.problem is :ends_before_start(slews)
           and is_inverted_with(next_total, tables, slews)
         refused += 1

@@ -1,49 +1,16 @@
 // The queries over ranges, as an importer sees them.
 import setuphold {
-  Check, Pin, PinTables, PinTiming, Range, RangeName, Ranges, Reason, Refused, Slews, Table, Time,
+  Check, PinTables, PinTiming, Range, RangeName, Ranges, Reason, Refused, Slews, Table, Time,
   Violated, WorstWindow,
 }
-
-const pin = Pin { cell: "DFF_X1", name: "D" }
-const earliest = Time.units(Int.min_value())
-const latest = Time.units(Int.max_value())
-
-const dff = PinTables {
-  setup: Table {
-    data_slews: [0.1, 0.3, 0.5],
-    clock_slews: [0.2, 0.6, 1.0],
-    values: [[0.10, 0.08, 0.06], [0.14, 0.20, 0.10], [0.16, 0.12, 0.08]],
-  },
-  hold: Table {
-    data_slews: [0.1, 0.5],
-    clock_slews: [0.2, 0.4, 0.8],
-    values: [[0.02, 0.06, 0.03], [-0.02, 0.01, 0.00]],
-  },
+import ./samples {
+  constant_timing, d_pin, dff, earliest, latest, ranges_of, scalar, timing_of, usual,
 }
 
-const usual = ranges_of((0.2, 0.4), (0.3, 0.8), (9.98, 10.02))
-const out_of_range = Refused { pin, reason: Reason.out_of_range }
-
-fn ranges_of(data: (Time, Time), clock: (Time, Time), edge: (Time, Time)) -> Ranges {
-  Ranges {
-    data_slew: Range { low: data.0, high: data.1 },
-    clock_slew: Range { low: clock.0, high: clock.1 },
-    edge: Range { low: edge.0, high: edge.1 },
-  }
-}
+const out_of_range = Refused { pin: d_pin, reason: Reason.out_of_range }
 
 fn with_edge(low: Time, high: Time) -> Ranges { Ranges { ..usual, edge: Range { low, high } } }
-fn reversed(name: RangeName) -> Refused { Refused { pin, reason: :reversed_range(name) } }
-
-fn scalar(value: Time) -> Table {
-  Table { data_slews: [0], clock_slews: [0], values: [[value]] }
-}
-
-fn timing_of(tables: PinTables) -> PinTiming { setuphold.load(pin, _ => tables) }
-
-fn constant_timing(setup: Time, hold: Time) -> PinTiming {
-  timing_of(PinTables { setup: scalar(setup), hold: scalar(hold) })
-}
+fn reversed(name: RangeName) -> Refused { Refused { pin: d_pin, reason: :reversed_range(name) } }
 
 // Returns the worst window's refusal, and expects a check to get the same one.
 fn refusal_of(timing: PinTiming, ranges: Ranges) -> Refused? {
