@@ -1,14 +1,8 @@
 #!/bin/sh
 # Wraps the package in a new library, releases that for Python, Rust and Go, and calls it.
-set -eu
+. test/common.sh
 
-package=$PWD
-project=$(mktemp -d)
-trap 'rm -rf "$project"' EXIT
-cd "$project"
-
-stet new . package empty --name flow > /dev/null
-stet add "$package" chip/setuphold > /dev/null
+new_project package empty --name flow
 cat > flow.stet <<'END'
 import chip/setuphold {
   Check, MarginsRefused, OutOfRange, Pin, PinTables, Ranges, Refused, Rejected, Slews, Time, Window,

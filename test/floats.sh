@@ -1,14 +1,8 @@
 #!/bin/sh
 # Converts floats as README.md says to, and tests the checks that come of it.
-set -eu
+. test/common.sh
 
-package=$PWD
-project=$(mktemp -d)
-trap 'rm -rf "$project"' EXIT
-cd "$project"
-
-stet new . package empty --name floats > /dev/null
-stet add "$package" chip/setuphold > /dev/null
+new_project package empty --name floats
 
 # Declares a function that converts as README.md's line with these words says. If no line has them,
 # its last advice applies.

@@ -1,15 +1,9 @@
 #!/bin/sh
 # An importer proves the package's claims again, and a proof that passes here can fail there. So
 # this proves a program that makes every public call, and relies on what each one promises.
-set -eu
+. test/common.sh
 
-package=$PWD
-project=$(mktemp -d)
-trap 'rm -rf "$project"' EXIT
-cd "$project"
-
-stet new . tool empty > /dev/null
-stet add "$package" chip/setuphold > /dev/null
+new_project tool empty
 cat > src/main.stet <<'END'
 import chip/setuphold {
   Check, MarginsRefused, OutOfRange, Pin, PinTables, PinTiming, Range, Ranges, Refused, Rejected,

@@ -1,15 +1,9 @@
 #!/bin/sh
 # Releases and runs a new program that makes each public call under `claim never panics`. That claim
 # asks more than `must not panic`, since it allows no recursion, however shallow.
-set -eu
+. test/common.sh
 
-package=$PWD
-project=$(mktemp -d)
-trap 'rm -rf "$project"' EXIT
-cd "$project"
-
-stet new . tool empty > /dev/null
-stet add "$package" chip/setuphold > /dev/null
+new_project tool empty
 cat > src/main.stet <<'END'
 import chip/setuphold {
   Check, Pin, PinTables, PinTiming, Range, Ranges, Slews, Table, Time, Window, WorstWindow,

@@ -1,15 +1,9 @@
 #!/bin/sh
 # Tries every plain type that the package offers in a new library. The types are read from
 # setuphold.stet, so one that's added later is tried too.
-set -eu
+. test/common.sh
 
-package=$PWD
-project=$(mktemp -d)
-trap 'rm -rf "$project"' EXIT
-cd "$project"
-
-stet new . package empty --name flow > /dev/null
-stet add "$package" chip/setuphold > /dev/null
+new_project package empty --name flow
 
 # A PinTiming isn't plain, since only the package may make one.
 types=$(sed -En 's/^pub (type|data|table) ([A-Za-z]+).*/\2/p' "$package/setuphold.stet" \

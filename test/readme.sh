@@ -1,14 +1,8 @@
 #!/bin/sh
 # Adds the package to a new project, with no grants, releases README.md's example, and runs it.
-set -eu
+. test/common.sh
 
-package=$PWD
-project=$(mktemp -d)
-trap 'rm -rf "$project"' EXIT
-cd "$project"
-
-stet new . tool empty > /dev/null
-stet add "$package" chip/setuphold > /dev/null
+new_project tool empty
 sed -n '/^```stet$/,/^```$/{/^```/!p;}' "$package/README.md" > src/main.stet
 
 # `stet run` wouldn't do, since it skips the proofs that a release needs.

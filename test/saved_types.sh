@@ -1,15 +1,9 @@
 #!/bin/sh
 # A caller that saves the package's types has a record of which file declared each one. If a type
 # moves, that caller stops compiling. This is such a caller, with the record from an older version.
-set -eu
+. test/common.sh
 
-package=$PWD
-project=$(mktemp -d)
-trap 'rm -rf "$project"' EXIT
-cd "$project"
-
-stet new . tool empty > /dev/null
-stet add "$package" chip/setuphold > /dev/null
+new_project tool empty
 cat > src/main.stet <<'END'
 import json { Json }
 import chip/setuphold { AxisName, Range, Slews, Table }
