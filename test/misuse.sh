@@ -1,42 +1,20 @@
 #!/bin/sh
 # Some rules are kept by the compiler, in the caller's own code, so no .tests file can break them.
 # This writes small callers, and checks which ones compile.
-set -eu
+. test/common.sh
 
 mkdir -p tmp
 folder=$(mktemp -d tmp/misuse.XXXXXX)
 trap 'rm -rf "$folder"' EXIT
 
-# Checks a program whose main ends with the lines on standard input. An argument is a declaration to
-# put before it.
+# Checks tests/callers/misuse.stet, with the lines on standard input added to the end of its main.
+# An argument is a declaration to add too.
 check() {
-  cat > "$folder/caller.stet" <<END
-import io
-import json { Json }
-import setuphold { Pin, PinTables, PinTiming }
-
-port Cells {
-  find(pin: Pin) readonly -> PinTables?
-  evict(pin: Pin) -> PinTables?
-}
-
-shared type Library { pins: Map<Pin, PinTables> }
-
-fn Library.remove(edit self, pin: Pin) -> PinTables? { @pins.swap_remove(pin) }
-
-Library is Cells {
-  fn find(self, pin: Pin) -> PinTables? { @pins.get(pin) }
-  fn evict(edit self, pin: Pin) -> PinTables? { @remove(pin) }
-}
-
-${1-}
-
-fn main() {
-  pin = Pin { cell: "DFF_X1", name: "D" }
-  var pins = Map<Pin, PinTables>()
-$(cat)
-}
-END
+  {
+    sed '$d' "$callers/misuse.stet"
+    cat
+    printf '}\n\n%s\n' "${1-}"
+  } > "$folder/caller.stet"
   stet check "$folder/caller.stet" > "$folder/log" 2>&1
 }
 
