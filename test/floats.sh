@@ -4,12 +4,11 @@
 
 new_project package empty --name floats
 
-# Declares a function that converts as README.md's line with these words says. If no line has them,
-# its last advice applies.
+# Declares a function that converts as README.md's line with these words says.
 advice() {
-  lines=$(grep 'from_float(x, ' "$package/README.md")
-  line=$(echo "$lines" | grep -m 1 "$2" || echo "$lines" | tail -n 1)
-  call=$(echo "$line" | grep -o 'Time.from_float(x, :[a-z_]*)')
+  call=$(grep -m 1 "$2.*from_float(x, " "$package/README.md" \
+    | grep -o 'Time.from_float(x, :[a-z_]*)') \
+    || { echo "README.md doesn't say how to round \"$2\"." >&2; exit 1; }
   echo "pub fn $1(x: F64) -> Time { $call else panic(\"not a Time\") }"
 }
 
