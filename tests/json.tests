@@ -3,7 +3,7 @@ import json { Json }
 import setuphold {
   Check, MarginsRefused, OutOfRange, Pin, PinTables, Range, Ranges, Refused, Rejected, Slews, Table,
 }
-import ./samples { d_pin, scalar, timing_of }
+import ./samples { d_pin, dff, scalar, timing_of }
 
 const flat = scalar(0.1)
 
@@ -55,4 +55,16 @@ test "a pin and each refusal are written as their parts" {
   expect json.encode(report.refused) == start + `"reason":{"reversed_range":"edge"}}`
   expect json.encode(report.margins_refused)
     == start + `"problem":{"ends_before_start":{"data":0.500000,"clock":1.000000}}}`
+}
+
+data KeptPin is Json { pin: Pin, tables: PinTables }
+
+test "a pin with margins is kept by writing its name and tables, and loading them again" {
+  aged = timing_of(dff).with_margins(setup: 0.02, hold: 0.005)
+  kept = json.decode<KeptPin>(json.encode(KeptPin { pin: aged.pin, tables: aged.tables }))
+  loaded = setuphold.load(kept.pin, _ => kept.tables)
+  expect loaded.pin == d_pin and loaded.tables == aged.tables
+
+  window = loaded.window(Slews { data: 0.4, clock: 0.7 }, edge: 10)
+  expect window.start == 9.8375 and window.end == 10.01625
 }

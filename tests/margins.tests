@@ -2,7 +2,7 @@
 import setuphold {
   MarginProblem, MarginsRefused, Pin, PinTables, PinTiming, Slews, Table, Time, Window, WorstWindow,
 }
-import ./samples { d_pin, dff, earliest, latest, mid_slews, scalar, timing_of, usual }
+import ./samples { d_pin, dff, earliest, latest, mid_slews, ranges_of, scalar, timing_of, usual }
 
 // Returns why the margins were refused, and expects the refusal to name the pin.
 fn problem_of(timing: PinTiming, setup: Time, hold: Time) -> MarginProblem? {
@@ -98,6 +98,31 @@ test "margins can close a window, but not make it end before it starts" {
   window = timing.with_margins(setup, hold).window(Slews { data: 0.5, clock: 1 }, edge: 10)
   expect window.start == window.end
   expect problem_of(timing, setup, hold - 0.000001) == inverted_at(0.5, 1)
+}
+
+test "data passes a worst window that margins have closed, with no slack" {
+  closed = timing_of(dff).with_margins(setup: -0.08, hold: 0)
+  check = closed.check(ranges_of((0.6, 0.9), (1.0, 1.2), (10, 10)), settles: 10, next_change: 10)
+  expect check.window == WorstWindow {
+    start: 10,
+    end: 10,
+    setup: 0,
+    hold: 0,
+    setup_slews: Slews { data: 0.6, clock: 1 },
+    hold_slews: Slews { data: 0.6, clock: 1 },
+    is_data_slew_clamped: true,
+    is_clock_slew_clamped: true,
+  }
+
+  expect (check.setup_slack, check.hold_slack, check.violated) == (0, 0, :neither)
+}
+
+test "further margins can move a closed window, but not narrow it" {
+  closed = timing_of(dff).with_margins(setup: -0.08, hold: 0)
+  moved = closed.with_margins(setup: 0.3, hold: -0.3)
+  window = moved.window(Slews { data: 0.5, clock: 1 }, edge: 10)
+  expect window.start == 9.7 and window.end == 9.7
+  expect problem_of(closed, setup: 0.3, hold: -0.300001) == inverted_at(0.5, 1)
 }
 
 test "margins that add up to zero move the whole window" {

@@ -52,6 +52,40 @@ test "setup and hold can each peak inside the ranges, at different slews" {
   }
 }
 
+test "ranges of no width give the window at those slews" {
+  timing = timing_of(dff)
+  slews = Slews { data: 0.4, clock: 0.7 }
+  window = timing.window(slews, edge: 10)
+  expect window.start == 9.8575 and window.end == 10.01125
+  expect timing.worst_window(ranges_of((0.4, 0.4), (0.7, 0.7), (10, 10))) == WorstWindow {
+    start: window.start,
+    end: window.end,
+    setup: window.setup,
+    hold: window.hold,
+    setup_slews: slews,
+    hold_slews: slews,
+    is_data_slew_clamped: false,
+    is_clock_slew_clamped: false,
+  }
+}
+
+test "data is checked around an edge near zero, for data slews that start below the axes" {
+  ranges = ranges_of((0, 0.2), (0.3, 0.8), (-0.02, 0.02))
+  check = timing_of(dff).check(ranges, settles: -0.18, next_change: 0.07)
+  expect check.window == WorstWindow {
+    start: -0.16,
+    end: 0.08,
+    setup: 0.14,
+    hold: 0.06,
+    setup_slews: Slews { data: 0.2, clock: 0.6 },
+    hold_slews: Slews { data: 0, clock: 0.4 },
+    is_data_slew_clamped: true,
+    is_clock_slew_clamped: false,
+  }
+
+  expect (check.setup_slack, check.hold_slack, check.violated) == (0.02, -0.01, :hold)
+}
+
 test "a range that's beyond only the hold table's axis is clamped" {
   expect timing_of(dff).worst_window(ranges_of((0.35, 0.45), (0.3, 0.9), (10, 10))) == WorstWindow {
     start: 9.82,
