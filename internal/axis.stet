@@ -2,7 +2,7 @@
 //
 // A caller can only export a type to Python, Rust or Go if a pub module declares it. Importers
 // still can't import this one, since it's in a subfolder, but `stet doc` shows them what's in it.
-// The types can't move to setuphold.stet, because a caller's saved data knows each by its file.
+// The types can't move to setuphold.stet, because a caller's saved data knows each by its module.
 
 pub module
 

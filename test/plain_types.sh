@@ -1,13 +1,17 @@
 #!/bin/sh
 # Tries every plain type that the package offers in a new library. The types are read from
-# setuphold.stet, so one that's added later is tried too.
+# setuphold.stet and its parts, so one that's added later is tried too.
 . test/common.sh
 
 new_project package empty --name flow
 
 # A PinTiming isn't plain, since only the package may make one.
-types=$(sed -En 's/^pub (type|data|table) ([A-Za-z]+).*/\2/p' "$package/setuphold.stet" \
+parts=$(grep -lx "part of setuphold" "$package"/*.stet)
+types=$(sed -En 's/^pub (type|data|table) ([A-Za-z]+).*/\2/p' "$package/setuphold.stet" $parts \
   | grep -vx PinTiming)
+
+# The package can't drop a type, so fewer than it has had means that the search missed some.
+[ "$(echo "$types" | wc -l)" -ge 21 ] || { echo "Only these types were found:" $types; exit 1; }
 
 # Each can be in a caller's JSON, and is read back equal.
 printf 'import json { Json }\nimport chip/setuphold\n' > reports.stet
