@@ -2,13 +2,13 @@
 // `PinTiming.window` claims that its setup and hold are `grid_math.value_at`'s, so the laws about
 // that function hold for every window.
 import ./internal/axis { Time }
-import ./internal/axis_math
+import ./internal/axis_math { fits }
 import ./internal/grid { Slews, Table }
 import ./internal/grid_math
 import ./internal/inversion
 import ./internal/peak
 import ./internal/shift
-import ./setuphold { Pin, PinTables, PinTiming, Ranges, Rejected, fits }
+import ./setuphold { Pin, PinTables, PinTiming, Ranges, Rejected }
 
 // Each of the four entries around the query is weighted by the area of the opposite rectangle.
 pub proof fn value_is_bilinear_and_rounded_up(table: Table, slews: Slews) {

@@ -12,7 +12,7 @@ part setuphold_types, setuphold_refusals, setuphold_specs
 
 import json { Json }
 import ./internal/axis
-import ./internal/axis_math
+import ./internal/axis_math { fits }
 import ./internal/grid
 import ./internal/grid_math
 import ./internal/inversion
@@ -36,11 +36,7 @@ pub fn load<E>(pin: Pin, lookup: readonly fn(Pin) -> PinTables? fails E) -> PinT
 // Returns the window from `edge - setup` to `edge + hold`. Each is interpolated bilinearly and
 // rounded up to a femtosecond, and a slew that's beyond an axis counts as that axis's end.
 pub fn PinTiming.window(self, slews: Slews, edge: Time) -> Window fails OutOfRange {
-  spec earliest = edge.units - grid_math.value_at(@tables.setup, slews).units
-  spec latest = edge.units + grid_math.value_at(@tables.hold, slews).units
-
-  claim fails
-    == (min(earliest, latest) < Int.min_value() or max(earliest, latest) > Int.max_value())
+  claim succeeds == @window_fits(slews, edge)
   claim if fails {
     fails OutOfRange(refusal) and refusal == OutOfRange { pin: @pin, edge }
   }

@@ -51,11 +51,8 @@ internal spec fn is_reason_for(reason: Reason, ranges: Ranges) -> Bool {
   }
 }
 
-internal spec fn fits(femtoseconds: Int) -> Bool {
-  Int.min_value() <= femtoseconds <= Int.max_value()
-}
-
-// This doesn't call `window`, since an importer's proofs don't know that the call returns.
+// True if a Time can hold both ends of the window. This doesn't call `window`, since an importer's
+// proofs don't know that the call returns.
 spec fn PinTiming.window_fits(self, slews: Slews, edge: Time) -> Bool {
   fits(edge.units - grid_math.value_at(@tables.setup, slews).units)
     and fits(edge.units + grid_math.value_at(@tables.hold, slews).units)

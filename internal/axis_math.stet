@@ -3,6 +3,9 @@ import ./axis { Range, Time }
 
 must not panic
 
+// True if a Time can hold this many femtoseconds.
+pub spec fn fits(femtoseconds: Int) -> Bool { Int.min_value() <= femtoseconds <= Int.max_value() }
+
 pub spec fn is_in(time: Time, range: Range) -> Bool { range.low <= time <= range.high }
 
 // A number of femtoseconds between two Times, which can be too large for an Int.

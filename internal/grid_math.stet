@@ -1,7 +1,7 @@
 // Checks, interpolates and shifts a table of times by data slew and clock slew.
 import u128 { U128 }
 import ./axis { Time }
-import ./axis_math { Position }
+import ./axis_math { Position, fits }
 import ./bilinear { Corners }
 import ./grid { AxisName, Flaw, Slews, Table }
 import ./wide
@@ -122,9 +122,7 @@ pub spec fn can_shift(table: Table, amount: Time) -> Bool {
 }
 
 spec fn can_shift_row(row: [Time], amount: Time) -> Bool {
-  every entry in row {
-    Int.min_value() <= entry.units + amount.units <= Int.max_value()
-  }
+  every entry in row { fits(entry.units + amount.units) }
 }
 
 // True if `after` has the same axes as `before`, and each of its entries is larger by `amount`.

@@ -9,7 +9,9 @@ import ./bilinear { weighted }
 pub data Axis { points: List<Time> }
 
 // A Time in proof code has no limits, but `locate` needs one that code can hold. The prover infers
-// that in this project, and doesn't in an importer's.
+// that in this project, and doesn't in an importer's. This has to repeat `axis_math.fits`, since a
+// `where` can't call a spec function. With a `require fits(…)` on each function instead, an
+// importer can't prove `piece_is_straight`.
 type Slew = Time where Int.min_value() <= it.units <= Int.max_value()
 
 pub spec data Polyline { axis: Axis, heights: List<Int> }

@@ -1,7 +1,7 @@
 // For proofs: adding an amount to every entry of a table adds it to the value at any slews. So
 // the old tables say whether a pin has room for negative margins.
 import ./axis { Time }
-import ./axis_math { Position }
+import ./axis_math { Position, fits }
 import ./bilinear { Corners }
 import ./grid { Slews, Table }
 import ./grid_math
@@ -65,8 +65,7 @@ pub proof fn room_decides_inversion(
   require grid_math.is_well_formed(setup), grid_math.is_well_formed(hold)
 
   // The prover infers these in this project, and doesn't in an importer's.
-  require Int.min_value() <= setup_margin.units <= Int.max_value()
-  require Int.min_value() <= hold_margin.units <= Int.max_value()
+  require fits(setup_margin.units), fits(hold_margin.units)
 
   spec margin = setup_margin.units + hold_margin.units
 
