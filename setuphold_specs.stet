@@ -78,9 +78,9 @@ internal spec fn PinTables.has_worst_window(self, ranges: Ranges, worst: WorstWi
     and worst.start.units == edge.low.units - worst.setup.units
     and worst.end.units == edge.high.units + worst.hold.units
     and worst.is_data_slew_clamped
-      == (axis_math.reaches_beyond(data_slew, @setup.data_slews)
-        or axis_math.reaches_beyond(data_slew, @hold.data_slews))
+      == (axis_math.reaches_beyond(@setup.data_slews, data_slew)
+        or axis_math.reaches_beyond(@hold.data_slews, data_slew))
     and worst.is_clock_slew_clamped
-      == (axis_math.reaches_beyond(clock_slew, @setup.clock_slews)
-        or axis_math.reaches_beyond(clock_slew, @hold.clock_slews))
+      == (axis_math.reaches_beyond(@setup.clock_slews, clock_slew)
+        or axis_math.reaches_beyond(@hold.clock_slews, clock_slew))
 }

@@ -74,19 +74,19 @@ pub fn locate(points: [Time], slew: Time) -> Position {
 fn at_end(index: Size) -> Position { Position { low: index, high: index, offset: 0, span: 1 } }
 
 // A table doesn't vary along an axis of one point, so nothing is beyond that.
-spec fn is_beyond(slew: Time, points: [Time]) -> Bool {
+spec fn is_beyond(points: [Time], slew: Time) -> Bool {
   points.size > 1 and (slew < points[0] or slew > points[points.size - 1])
 }
 
-pub spec fn reaches_beyond(range: Range, points: [Time]) -> Bool {
-  any slew: Time { is_in(slew, range) and is_beyond(slew, points) }
+pub spec fn reaches_beyond(points: [Time], range: Range) -> Bool {
+  any slew: Time { is_in(slew, range) and is_beyond(points, slew) }
 }
 
 // True if any of the range is beyond an end of the axis.
 pub fn clamps(points: [Time], range: Range) -> Bool {
   proved require is_axis(points), range.low <= range.high
 
-  claim result == reaches_beyond(range, points)
+  claim result == reaches_beyond(points, range)
 
   prove is_in(range.low, range) and is_in(range.high, range)
   points.size > 1 and (range.low < points[0] or range.high > points[points.size - 1])
