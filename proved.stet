@@ -253,8 +253,7 @@ pub fn margins_are_refused_exactly_when_needed(
   hold: Time,
 ) -> PinTiming {
   spec tables = timing.tables
-  spec entries_fit =
-    grid_math.can_shift(tables.setup, setup) and grid_math.can_shift(tables.hold, hold)
+  spec entries_fit = shift.can_shift(tables.setup, setup) and shift.can_shift(tables.hold, hold)
   spec margin = setup.units + hold.units
 
   claim succeeds == (entries_fit and shift.has_room_for(margin, tables.setup, tables.hold))

@@ -140,8 +140,8 @@ pub fn PinTiming.check(self, ranges: Ranges, settles: Time, next_change: Time) -
 pub fn PinTiming.with_margins(self, setup: Time, hold: Time) -> PinTiming fails MarginsRefused {
   claim if succeeds {
     result.pin == @pin
-      and grid_math.is_shifted(@tables.setup, setup, result.tables.setup)
-      and grid_math.is_shifted(@tables.hold, hold, result.tables.hold)
+      and shift.is_shifted(@tables.setup, setup, result.tables.setup)
+      and shift.is_shifted(@tables.hold, hold, result.tables.hold)
   }
 
   claim every slews: Slews {
@@ -159,11 +159,11 @@ pub fn PinTiming.with_margins(self, setup: Time, hold: Time) -> PinTiming fails 
 
   claim if fails {
     fails MarginsRefused(refused) and refused.pin == @pin and match refused.problem {
-      :setup_out_of_range => not grid_math.can_shift(@tables.setup, setup)
+      :setup_out_of_range => not shift.can_shift(@tables.setup, setup)
       :hold_out_of_range =>
-        grid_math.can_shift(@tables.setup, setup) and not grid_math.can_shift(@tables.hold, hold)
-      :ends_before_start(slews) => grid_math.shifted(@tables.setup, setup) is some(new_setup)
-        and grid_math.shifted(@tables.hold, hold) is some(new_hold)
+        shift.can_shift(@tables.setup, setup) and not shift.can_shift(@tables.hold, hold)
+      :ends_before_start(slews) => shift.shifted(@tables.setup, setup) is some(new_setup)
+        and shift.shifted(@tables.hold, hold) is some(new_hold)
         and inversion.is_first_inverted(new_setup, new_hold, slews)
     }
   }
@@ -172,8 +172,8 @@ pub fn PinTiming.with_margins(self, setup: Time, hold: Time) -> PinTiming fails 
   claim terminates
 
   tables = PinTables {
-    setup: grid_math.shifted(@tables.setup, setup) else fail @margins_refused(:setup_out_of_range),
-    hold: grid_math.shifted(@tables.hold, hold) else fail @margins_refused(:hold_out_of_range),
+    setup: shift.shifted(@tables.setup, setup) else fail @margins_refused(:setup_out_of_range),
+    hold: shift.shifted(@tables.hold, hold) else fail @margins_refused(:hold_out_of_range),
   }
 
   // Only a narrower window can be inverted, and looking for that takes as long as a load.

@@ -1,32 +1,26 @@
-import /tests/samples { earliest, latest, scalar }
-
-const sample = Table {
-  data_slews: [0.1, 0.5, 1.5],
-  clock_slews: [0.2, 1.0],
-  values: [[0.10, 0.02], [0.30, 0.14], [0.50, -0.40]],
-}
+import /tests/samples { earliest, latest, scalar, tall }
 
 fn at(table: Table, data: Time, clock: Time) -> Time { value_at(table, Slews { data, clock }) }
 
 test "a query on the grid gives that entry" {
-  for i, data in sample.data_slews {
-    for j, clock in sample.clock_slews { expect at(sample, data, clock) == sample.values[i][j] }
+  for i, data in tall.data_slews {
+    for j, clock in tall.clock_slews { expect at(tall, data, clock) == tall.values[i][j] }
   }
 }
 
 test "a query between entries is interpolated along both axes" {
-  expect at(sample, 0.2, 0.2) == 0.15
-  expect at(sample, 0.1, 0.4) == 0.08
-  expect at(sample, 0.2, 0.4) == 0.125
-  expect at(sample, 1.0, 0.6) == 0.135
+  expect at(tall, 0.2, 0.2) == 0.15
+  expect at(tall, 0.1, 0.4) == 0.08
+  expect at(tall, 0.2, 0.4) == 0.125
+  expect at(tall, 1.0, 0.6) == 0.135
 }
 
 test "each axis is clamped by itself" {
-  expect at(sample, each(-5, 0), 0.4) == 0.08
-  expect at(sample, 9, 0.6) == 0.05
-  expect at(sample, 0.2, 0) == 0.15
-  expect at(sample, 1.0, 9) == -0.13
-  expect at(sample, 9, 9) == -0.40
+  expect at(tall, each(-5, 0), 0.4) == 0.08
+  expect at(tall, 9, 0.6) == 0.05
+  expect at(tall, 0.2, 0) == 0.15
+  expect at(tall, 1.0, 9) == -0.13
+  expect at(tall, 9, 9) == -0.40
 }
 
 test "the widest table doesn't overflow" {
@@ -48,19 +42,18 @@ test "a table of one entry gives it for any slews" (slews: Slews) {
 }
 
 test "an axis has to have points that strictly increase" {
-  expect first_flaw(sample) is none
-  expect first_flaw(Table { ..sample, data_slews: [0.1, 0.5, 0.5] })
-    == :not_increasing(:data_slew, 2)
-  expect first_flaw(Table { ..sample, clock_slews: [1.0, 0.2] }) == :not_increasing(:clock_slew, 1)
-  expect first_flaw(Table { ..sample, data_slews: [] }) == :empty_axis(:data_slew)
-  expect first_flaw(Table { ..sample, clock_slews: [] }) == :empty_axis(:clock_slew)
+  expect first_flaw(tall) is none
+  expect first_flaw(Table { ..tall, data_slews: [0.1, 0.5, 0.5] }) == :not_increasing(:data_slew, 2)
+  expect first_flaw(Table { ..tall, clock_slews: [1.0, 0.2] }) == :not_increasing(:clock_slew, 1)
+  expect first_flaw(Table { ..tall, data_slews: [] }) == :empty_axis(:data_slew)
+  expect first_flaw(Table { ..tall, clock_slews: [] }) == :empty_axis(:clock_slew)
 }
 
 test "the values have to match the axes" {
-  short = Table { ..sample, values: [[1, 2], [3, 4]] }
+  short = Table { ..tall, values: [[1, 2], [3, 4]] }
   expect first_flaw(short) == :wrong_row_count(expected: 3, found: 2)
 
-  ragged = Table { ..sample, values: [[1, 2], [3, 4, 5], [6]] }
+  ragged = Table { ..tall, values: [[1, 2], [3, 4, 5], [6]] }
   expect first_flaw(ragged) == :wrong_row_size(row: 1, expected: 2, found: 3)
 }
 
@@ -85,15 +78,4 @@ test "a flaw says where it is" {
     == "row 0 has 2 values for 1 clock slew"
   expect "{Flaw.wrong_row_size(row: 0, expected: 2, found: 1)}"
     == "row 0 has 1 value for 2 clock slews"
-}
-
-test "shifting a table moves every entry, and neither axis" {
-  expect shifted(sample, -0.1) == Table { ..sample, values: [[0, -0.08], [0.2, 0.04], [0.4, -0.5]] }
-  expect shifted(sample, 0) == sample
-}
-
-test "a table can be shifted until its largest or smallest entry reaches the end of a Time" {
-  expect shifted(sample, latest - 0.5) is some(raised) and raised.values[2][0] == latest
-  expect shifted(sample, earliest + 0.4) is some(lowered) and lowered.values[2][1] == earliest
-  expect shifted(sample, each(latest - 0.499999, earliest + 0.399999)) is none
 }

@@ -7,8 +7,8 @@ import ./axis { Time }
 import ./axis_math
 import ./grid { Slews, Table }
 import ./grid_math { Patch, comes_before }
-import ./polyline
-import ./section
+import ./polyline_lemmas
+import ./section_lemmas
 import ./wide
 
 must not panic

@@ -125,17 +125,17 @@ proof fn holds_along_row(setup: Table, hold: Table, slews: Slews) {
 
   a = axis_math.locate(setup.data_slews, slews.data)
   b = axis_math.locate(hold.data_slews, slews.data)
-  f = section.row_at(setup, a, b.span)
-  g = section.row_at(hold, b, a.span)
+  f = section_lemmas.row_at(setup, a, b.span)
+  g = section_lemmas.row_at(hold, b, a.span)
   prove every clock: Time {
-    (polyline.scaled_sum(f, g, clock) < 0)
+    (polyline_lemmas.scaled_sum(f, g, clock) < 0)
       == is_inverted(setup, hold, Slews { data: slews.data, clock })
   } by {
-    section.row_matches(setup, Slews { data: slews.data, clock }, b.span)
-    section.row_matches(hold, Slews { data: slews.data, clock }, a.span)
+    section_lemmas.row_matches(setup, Slews { data: slews.data, clock }, b.span)
+    section_lemmas.row_matches(hold, Slews { data: slews.data, clock }, a.span)
   }
 
-  polyline.sum_is_never_negative(f, g, slews.clock)
+  polyline_lemmas.sum_is_never_negative(f, g, slews.clock)
 }
 
 proof fn holds_along_column(setup: Table, hold: Table, slews: Slews) {
@@ -152,15 +152,15 @@ proof fn holds_along_column(setup: Table, hold: Table, slews: Slews) {
 
   a = axis_math.locate(setup.clock_slews, slews.clock)
   b = axis_math.locate(hold.clock_slews, slews.clock)
-  f = section.column_at(setup, a, b.span)
-  g = section.column_at(hold, b, a.span)
+  f = section_lemmas.column_at(setup, a, b.span)
+  g = section_lemmas.column_at(hold, b, a.span)
   prove every data: Time {
-    (polyline.scaled_sum(f, g, data) < 0)
+    (polyline_lemmas.scaled_sum(f, g, data) < 0)
       == is_inverted(setup, hold, Slews { data, clock: slews.clock })
   } by {
-    section.column_matches(setup, Slews { data, clock: slews.clock }, b.span)
-    section.column_matches(hold, Slews { data, clock: slews.clock }, a.span)
+    section_lemmas.column_matches(setup, Slews { data, clock: slews.clock }, b.span)
+    section_lemmas.column_matches(hold, Slews { data, clock: slews.clock }, a.span)
   }
 
-  polyline.sum_is_never_negative(f, g, slews.data)
+  polyline_lemmas.sum_is_never_negative(f, g, slews.data)
 }

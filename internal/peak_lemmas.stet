@@ -29,7 +29,7 @@ pub proof fn shift_keeps_the_peak(
   new_peak: Slews,
 ) {
   require grid_math.is_well_formed(before), grid_math.is_well_formed(after)
-  require grid_math.is_shifted(before, amount, after)
+  require shift.is_shifted(before, amount, after)
   require is_peak(before, data_range, clock_range, old_peak)
   require is_peak(after, data_range, clock_range, new_peak)
 
@@ -40,7 +40,7 @@ pub proof fn shift_keeps_the_peak(
 
 proof fn shift_keeps_difference(before: Table, amount: Time, after: Table, a: Slews, b: Slews) {
   require grid_math.is_well_formed(before), grid_math.is_well_formed(after)
-  require grid_math.is_shifted(before, amount, after)
+  require shift.is_shifted(before, amount, after)
 
   claim scaled_difference(grid_math.patch_at(after, a), grid_math.patch_at(after, b))
     == scaled_difference(grid_math.patch_at(before, a), grid_math.patch_at(before, b))
@@ -172,14 +172,14 @@ proof fn corners_are_enough(
 spec fn uphill_by_data(table: Table, range: Range, slews: Slews) -> Slews {
   require grid_math.is_well_formed(table)
 
-  line = section.column_at(table, axis_math.locate(table.clock_slews, slews.clock), 1)
+  line = section_lemmas.column_at(table, axis_math.locate(table.clock_slews, slews.clock), 1)
   Slews { ..slews, data: line.uphill(range, slews.data) }
 }
 
 spec fn uphill_by_clock(table: Table, range: Range, slews: Slews) -> Slews {
   require grid_math.is_well_formed(table)
 
-  line = section.row_at(table, axis_math.locate(table.data_slews, slews.data), 1)
+  line = section_lemmas.row_at(table, axis_math.locate(table.data_slews, slews.data), 1)
   Slews { ..slews, clock: line.uphill(range, slews.clock) }
 }
 
@@ -191,9 +191,9 @@ proof fn data_step_is_no_worse(table: Table, range: Range, slews: Slews) {
   claim is_cut(next.data, table.data_slews, range) and not beats(table, slews, next)
 
   column = axis_math.locate(table.clock_slews, slews.clock)
-  section.column_matches(table, slews, 1)
-  section.column_matches(table, next, 1)
-  polyline.uphill_is_no_lower(section.column_at(table, column, 1), range, slews.data)
+  section_lemmas.column_matches(table, slews, 1)
+  section_lemmas.column_matches(table, next, 1)
+  polyline_lemmas.uphill_is_no_lower(section_lemmas.column_at(table, column, 1), range, slews.data)
   (a, b) = (grid_math.patch_at(table, slews), grid_math.patch_at(table, next))
   prove a.column == b.column
   common_factor_keeps_sign(a.numerator(), a.row.span, b.numerator(), b.row.span, a.column.span)
@@ -207,9 +207,9 @@ proof fn clock_step_is_no_worse(table: Table, range: Range, slews: Slews) {
   claim is_cut(next.clock, table.clock_slews, range) and not beats(table, slews, next)
 
   row = axis_math.locate(table.data_slews, slews.data)
-  section.row_matches(table, slews, 1)
-  section.row_matches(table, next, 1)
-  polyline.uphill_is_no_lower(section.row_at(table, row, 1), range, slews.clock)
+  section_lemmas.row_matches(table, slews, 1)
+  section_lemmas.row_matches(table, next, 1)
+  polyline_lemmas.uphill_is_no_lower(section_lemmas.row_at(table, row, 1), range, slews.clock)
   (a, b) = (grid_math.patch_at(table, slews), grid_math.patch_at(table, next))
   prove a.row == b.row
   common_factor_keeps_sign(a.numerator(), a.column.span, b.numerator(), b.column.span, a.row.span)

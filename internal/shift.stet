@@ -1,5 +1,7 @@
-// For proofs: adding an amount to every entry of a table adds it to the value at any slews. So
-// the old tables say whether a pin has room for negative margins.
+// Adds a margin to every entry of a table.
+
+part shift_lemmas
+
 import ./axis { Time }
 import ./axis_math { Position, fits }
 import ./bilinear { Corners }
@@ -7,88 +9,51 @@ import ./grid { Slews, Table }
 import ./grid_math
 import ./inversion
 
-pub proof fn exact_value_moves(before: Table, amount: Time, after: Table, slews: Slews) {
-  require grid_math.is_well_formed(before), grid_math.is_well_formed(after)
-  require grid_math.is_shifted(before, amount, after)
+must not panic
 
-  spec a = grid_math.patch_at(before, slews)
-  spec b = grid_math.patch_at(after, slews)
-
-  claim b.denominator() == a.denominator()
-  claim b.numerator() == a.numerator() + amount.units * a.denominator()
-
-  prove b.row == a.row and b.column == a.column
-  weighted_sum_moves(a.corners, amount.units, b.corners, a.row, a.column)
+// True if a Time can hold every entry plus `amount`.
+pub spec fn can_shift(table: Table, amount: Time) -> Bool {
+  every row in table.values { can_shift_row(row, amount) }
 }
 
-proof fn weighted_sum_moves(a: Corners, amount: Int, b: Corners, row: Position, column: Position) {
-  require b.top_left == a.top_left + amount, b.top_right == a.top_right + amount
-  require b.bottom_left == a.bottom_left + amount, b.bottom_right == a.bottom_right + amount
-
-  claim b.weighted_sum(row, column)
-    == a.weighted_sum(row, column) + amount * (row.span * column.span)
+spec fn can_shift_row(row: [Time], amount: Time) -> Bool {
+  every entry in row { fits(entry.units + amount.units) }
 }
 
-// The amount is a whole number of femtoseconds, so it doesn't change how a value is rounded.
-pub proof fn value_moves(before: Table, amount: Time, after: Table, slews: Slews) {
-  require grid_math.is_well_formed(before), grid_math.is_well_formed(after)
-  require grid_math.is_shifted(before, amount, after)
-
-  claim grid_math.value_at(after, slews).units
-    == grid_math.value_at(before, slews).units + amount.units
-
-  exact_value_moves(before, amount, after, slews)
-}
-
-// True if the exact setup + hold at these slews, plus `margin` femtoseconds, is below zero.
-spec fn is_inverted_with(margin: Int, setup: Table, hold: Table, slews: Slews) -> Bool {
-  require grid_math.is_well_formed(setup), grid_math.is_well_formed(hold)
-
-  a = grid_math.patch_at(setup, slews)
-  b = grid_math.patch_at(hold, slews)
-  sum = a.numerator() * b.denominator() + b.numerator() * a.denominator()
-  sum + margin * (a.denominator() * b.denominator()) < 0
-}
-
-pub spec fn has_room_for(margin: Int, setup: Table, hold: Table) -> Bool {
-  require grid_math.is_well_formed(setup), grid_math.is_well_formed(hold)
-
-  every slews: Slews { not is_inverted_with(margin, setup, hold, slews) }
-}
-
-pub proof fn room_decides_inversion(
-  setup: Table,
-  setup_margin: Time,
-  hold: Table,
-  hold_margin: Time,
-) {
-  require grid_math.is_well_formed(setup), grid_math.is_well_formed(hold)
-
-  // The prover infers these in this project, and doesn't in an importer's.
-  require fits(setup_margin.units), fits(hold_margin.units)
-
-  spec margin = setup_margin.units + hold_margin.units
-
-  claim if grid_math.shifted(setup, setup_margin) is some(new_setup)
-      and grid_math.shifted(hold, hold_margin) is some(new_hold) {
-    inversion.is_never_inverted(new_setup, new_hold) == has_room_for(margin, setup, hold)
-  }
-
-  if grid_math.shifted(setup, setup_margin) is some(new_setup)
-      and grid_math.shifted(hold, hold_margin) is some(new_hold) {
-    prove every slews: Slews {
-      inversion.is_inverted(new_setup, new_hold, slews)
-        == is_inverted_with(margin, setup, hold, slews)
-    } by {
-      exact_value_moves(setup, setup_margin, new_setup, slews)
-      exact_value_moves(hold, hold_margin, new_hold, slews)
+// True if `after` has the same axes as `before`, and each of its entries is larger by `amount`.
+pub spec fn is_shifted(before: Table, amount: Time, after: Table) -> Bool {
+  after.data_slews == before.data_slews
+    and after.clock_slews == before.clock_slews
+    and after.values.size == before.values.size
+    and every i in 0..before.values.size {
+      is_shifted_row(before.values[i], amount, after.values[i])
     }
-  }
 }
 
-pub proof fn widening_always_has_room(margin: Int, setup: Table, hold: Table) {
-  require grid_math.is_well_formed(setup), grid_math.is_well_formed(hold)
-  require inversion.is_never_inverted(setup, hold)
+spec fn is_shifted_row(before: [Time], amount: Time, after: [Time]) -> Bool {
+  after.size == before.size
+    and every j in 0..before.size { after[j].units == before[j].units + amount.units }
+}
 
-  claim if margin >= 0 { has_room_for(margin, setup, hold) }
+// Adds `amount` to every entry. Returns none if a Time can't hold one of the sums.
+pub fn shifted(table: Table, amount: Time) -> Table? {
+  proved require grid_math.is_well_formed(table)
+
+  claim (result is not none) == can_shift(table, amount)
+  claim if result is some(after) {
+    is_shifted(table, amount, after) and grid_math.is_well_formed(after)
+  }
+
+  var values = List<List<Time>>()
+  for row in table.values { values.push(try shifted_row(row, amount)) }
+  Table { data_slews: table.data_slews, clock_slews: table.clock_slews, values }
+}
+
+fn shifted_row(row: [Time], amount: Time) -> List<Time>? {
+  claim (result is not none) == can_shift_row(row, amount)
+  claim if result is some(after) { is_shifted_row(row, amount, after) }
+
+  var sums = List<Time>()
+  for entry in row { sums.push(try entry.checked_add(amount)) }
+  sums
 }

@@ -21,6 +21,13 @@ pub const dff = PinTables {
   },
 }
 
+// A table with more rows than columns, and a negative entry.
+pub const tall = Table {
+  data_slews: [0.1, 0.5, 1.5],
+  clock_slews: [0.2, 1.0],
+  values: [[0.10, 0.02], [0.30, 0.14], [0.50, -0.40]],
+}
+
 pub const mid_slews = Slews { data: 0.2, clock: 0.4 }
 
 // With `dff`, their worst window is 9.78 to 10.0675.

@@ -1,9 +1,9 @@
-// For proofs: with one slew fixed, a table's exact value is a polyline in the other.
+// With one slew fixed, a table's exact value is a polyline in the other.
 import ./axis_math { Position }
 import ./bilinear
 import ./grid { Slews, Table }
 import ./grid_math { Patch }
-import ./polyline { Axis, Polyline }
+import ./polyline_lemmas { Axis, Polyline }
 
 spec fn entry(table: Table, row: Int, column: Int) -> Int {
   if 0 <= row < table.values.size and 0 <= column < table.values[row].size {
