@@ -1,10 +1,9 @@
 // Checks and interpolates a table of times by data slew and clock slew.
-import u128 { U128 }
 import ./axis { Time }
-import ./axis_math { Position }
+import ./axis_math
 import ./bilinear { Corners }
+import ./exact { Patch }
 import ./grid { AxisName, Flaw, Slews, Table }
-import ./wide
 
 must not panic
 
@@ -58,33 +57,6 @@ pub fn first_flaw(table: Table) -> Flaw? {
 fn axis_flaw(name: AxisName, points: [Time]) -> Flaw? {
   if points.is_empty() { return :empty_axis(name) }
   :not_increasing(name, try axis_math.first_out_of_order(points))
-}
-
-// The four entries around a query, in femtoseconds, and where the query falls among them.
-pub data Patch { corners: Corners, row: Position, column: Position }
-
-// The exact bilinear value is `numerator() / denominator()`.
-pub spec fn Patch.numerator(self) -> Int { @corners.weighted_sum(@row, @column) }
-pub spec fn Patch.denominator(self) -> Int { @row.span * @column.span }
-
-pub fn Patch.value(self) -> Int {
-  claim (result - 1) * @denominator() < @numerator() <= result * @denominator()
-
-  @corners.interpolate(@row, @column)
-}
-
-// The exact value is `value() - excess() / denominator()`. This takes as long again to work out, so
-// try the rounded value first.
-pub fn Patch.excess(self) -> U128 {
-  claim wide.value(result) == @value() * @denominator() - @numerator()
-
-  @corners.excess(@row, @column)
-}
-
-pub fn Patch.wide_denominator(self) -> U128 {
-  claim wide.value(result) == @denominator()
-
-  wide.mul_add(u64(@row.span), u64(@column.span))
 }
 
 pub fn patch_at(table: Table, slews: Slews) -> Patch {

@@ -2,14 +2,13 @@
 
 part inversion_lemmas
 
-import u128 { U128 }
 import ./axis { Time }
 import ./axis_math
+import ./exact
 import ./grid { Slews, Table }
-import ./grid_math { Patch, comes_before }
+import ./grid_math { comes_before }
 import ./polyline_lemmas
 import ./section_lemmas
-import ./wide
 
 must not panic
 
@@ -17,7 +16,7 @@ must not panic
 pub spec fn is_inverted(setup: Table, hold: Table, slews: Slews) -> Bool {
   require grid_math.is_well_formed(setup), grid_math.is_well_formed(hold)
 
-  sum_is_negative(grid_math.patch_at(setup, slews), grid_math.patch_at(hold, slews))
+  exact.sum_is_negative(grid_math.patch_at(setup, slews), grid_math.patch_at(hold, slews))
 }
 
 pub spec fn is_never_inverted(setup: Table, hold: Table) -> Bool {
@@ -52,10 +51,6 @@ spec fn is_corner(setup: Table, hold: Table, slews: Slews) -> Bool {
     and (setup.clock_slews.has(slews.clock) or hold.clock_slews.has(slews.clock))
 }
 
-spec fn sum_is_negative(a: Patch, b: Patch) -> Bool {
-  a.numerator() * b.denominator() + b.numerator() * a.denominator() < 0
-}
-
 // The two tables' axes cut the plane into rectangles. In each, setup + hold is bilinear, and so is
 // smallest at a corner. That makes the corners the only slews to try.
 pub fn find(setup: Table, hold: Table) -> Slews? {
@@ -79,7 +74,7 @@ pub fn find(setup: Table, hold: Table) -> Slews? {
       }
 
       slews = Slews { data, clock }
-      if adds_below_zero(grid_math.patch_at(setup, slews), grid_math.patch_at(hold, slews)) {
+      if exact.adds_below_zero(grid_math.patch_at(setup, slews), grid_math.patch_at(hold, slews)) {
         proof earlier_corners_were_tried(setup, hold, data_slews, clock_slews, row, column)
         return slews
       }
@@ -103,47 +98,4 @@ fn merged(a: [Time], b: [Time]) -> List<Time> {
   points.sort()
   points.dedup()
   points
-}
-
-// This has to be exact. If rounding hid a sum that's just below zero at the corners, the window
-// could still be inverted between them.
-fn adds_below_zero(a: Patch, b: Patch) -> Bool {
-  claim result == sum_is_negative(a, b)
-
-  // Rounding adds less than 1 to each, so only a sum of 0 or 1 needs the slow, exact test.
-  (a_up, b_up) = (a.value(), b.value())
-  proof rounded_sum_is_near(
-    a.numerator(),
-    a.denominator(),
-    a_up,
-    b.numerator(),
-    b.denominator(),
-    b_up,
-  )
-  rounded = i128(a_up) + b_up
-  if rounded < 0 { return true }
-  if rounded > 1 { return false }
-
-  proof excess_decides_sign(
-    a.numerator(),
-    a.denominator(),
-    a_up,
-    b.numerator(),
-    b.denominator(),
-    b_up,
-  )
-  if rounded == 0 { return a.excess() != u128.zero or b.excess() != u128.zero }
-
-  adds_above_one(a.excess(), a.wide_denominator(), b.excess(), b.wide_denominator())
-}
-
-// True if `a / a_unit + b / b_unit > 1`.
-fn adds_above_one(a: U128, a_unit: U128, b: U128, b_unit: U128) -> Bool {
-  proved require wide.value(b) <= wide.value(b_unit)
-
-  claim result
-    == (wide.value(a) * wide.value(b_unit) + wide.value(b) * wide.value(a_unit)
-      > wide.value(a_unit) * wide.value(b_unit))
-
-  wide.product_is_less(b_unit.checked_sub(b) else never, a_unit, a, b_unit)
 }

@@ -1,5 +1,3 @@
-import /tests/samples { earliest, latest }
-
 fn by_data_slew(slews: [Time], values: [Time]) -> Table {
   Table { data_slews: slews, clock_slews: [0], values: values.map(value => [value]) }
 }
@@ -74,23 +72,5 @@ test "two fractions are added before they're judged" {
     }
 
     expect find(setup, hold) == if is_found { Slews { data: 1, clock: 1 } } else { none }
-  }
-}
-
-test "the smallest dip in the widest tables is seen" {
-  widest: List<Time> = [earliest, latest]
-  rising = Table { data_slews: widest, clock_slews: widest, values: [[0, 0], [0, 0.000001]] }
-  falling = Table { ..rising, values: [[0, 0], [0, -0.000001]] }
-
-  // These two products of offsets differ by 1, in denominators of nearly 2^128.
-  larger = Slews { data: 0, clock: 0 }
-  smaller = Slews { data: -0.000001, clock: 0.000001 }
-  for (up, down, is_negative) in [
-    (smaller, larger, true),
-    (larger, larger, false),
-    (larger, smaller, false),
-  ] {
-    expect adds_below_zero(grid_math.patch_at(rising, up), grid_math.patch_at(falling, down))
-      == is_negative
   }
 }

@@ -2,30 +2,6 @@
 
 part of inversion
 
-// `a_up` and `b_up` are the fractions `a / a_unit` and `b / b_unit`, rounded up.
-proof fn rounded_sum_is_near(a: Int, a_unit: Int, a_up: Int, b: Int, b_unit: Int, b_up: Int) {
-  require a_unit >= 1, (a_up - 1) * a_unit < a <= a_up * a_unit
-  require b_unit >= 1, (b_up - 1) * b_unit < b <= b_up * b_unit
-
-  claim if a_up + b_up < 0 { a * b_unit + b * a_unit < 0 }
-  claim if a_up + b_up > 1 { a * b_unit + b * a_unit >= 0 }
-}
-
-// The exact sum is negative if rounding added more than the rounded sum.
-proof fn excess_decides_sign(a: Int, a_unit: Int, a_up: Int, b: Int, b_unit: Int, b_up: Int) {
-  require a_unit >= 1, a <= a_up * a_unit
-  require b_unit >= 1, b <= b_up * b_unit
-
-  spec a_excess = a_up * a_unit - a
-  spec b_excess = b_up * b_unit - b
-  spec is_negative = a * b_unit + b * a_unit < 0
-
-  claim if a_up + b_up == 0 { is_negative == (a_excess > 0 or b_excess > 0) }
-  claim if a_up + b_up == 1 {
-    is_negative == (a_excess * b_unit + b_excess * a_unit > a_unit * b_unit)
-  }
-}
-
 // Rounding up can't invert a window.
 pub proof fn rounded_sum_is_not_negative(setup: Table, hold: Table, slews: Slews) {
   require grid_math.is_well_formed(setup),
@@ -36,7 +12,7 @@ pub proof fn rounded_sum_is_not_negative(setup: Table, hold: Table, slews: Slews
 
   a = grid_math.patch_at(setup, slews)
   b = grid_math.patch_at(hold, slews)
-  rounded_sum_is_near(
+  exact.rounded_sum_is_near(
     a.numerator(),
     a.denominator(),
     a.value(),

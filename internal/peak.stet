@@ -2,15 +2,14 @@
 
 part peak_lemmas
 
-import u128 { U128 }
 import ./axis { Range, Time }
 import ./axis_math { is_in }
+import ./exact { scaled_difference }
 import ./grid { Slews, Table }
-import ./grid_math { Patch, comes_before }
+import ./grid_math { comes_before }
 import ./polyline_lemmas
 import ./section_lemmas
 import ./shift
-import ./wide
 
 must not panic
 
@@ -31,11 +30,6 @@ spec fn beats(table: Table, a: Slews, b: Slews) -> Bool {
 
   lead = scaled_difference(grid_math.patch_at(table, a), grid_math.patch_at(table, b))
   lead > 0 or (lead == 0 and comes_before(a, b))
-}
-
-// The exact `a - b`, multiplied by both denominators.
-spec fn scaled_difference(a: Patch, b: Patch) -> Int {
-  a.numerator() * b.denominator() - b.numerator() * a.denominator()
 }
 
 spec fn is_cut(slew: Time, points: [Time], range: Range) -> Bool {
@@ -83,7 +77,7 @@ pub fn find(table: Table, data_range: Range, clock_range: Range) -> Slews {
       // The corners come in order, so a tie stays with the smaller slews.
       slews = Slews { data, clock }
       patch = grid_math.patch_at(table, slews)
-      if exceeds(patch, best_patch) {
+      if exact.exceeds(patch, best_patch) {
         proof winner_takes_over(table, slews, best)
         best = slews
         best_patch = patch
@@ -111,21 +105,4 @@ fn cuts(points: [Time], range: Range) -> List<Time> {
   first = points.partition_point(point => point <= range.low)
   end = points.partition_point(point => point < range.high)
   [range.low] + points[first..end] + [range.high]
-}
-
-// This has to be exact, since two values that round to the same femtosecond needn't be a tie.
-fn exceeds(a: Patch, b: Patch) -> Bool {
-  claim result == (scaled_difference(a, b) > 0)
-
-  // Whichever is larger when rounded is larger exactly, so only equal ones need the slow test.
-  proof rounding_keeps_order(a, b)
-  proof rounding_keeps_order(b, a)
-  (a_up, b_up) = (a.value(), b.value())
-  if a_up != b_up { return a_up > b_up }
-
-  // The larger one was rounded up by less.
-  (a_excess, b_excess) = (a.excess(), b.excess())
-  (a_unit, b_unit) = (a.wide_denominator(), b.wide_denominator())
-  proof excess_decides_order(a, a_excess, a_unit, b, b_excess, b_unit, a_up)
-  wide.product_is_less(a_excess, b_unit, b_excess, a_unit)
 }

@@ -15,7 +15,7 @@ pub proof fn rounded_peak_is_largest(
 
   claim grid_math.value_at(table, other) <= grid_math.value_at(table, best)
 
-  rounding_keeps_order(grid_math.patch_at(table, other), grid_math.patch_at(table, best))
+  exact.rounding_keeps_order(grid_math.patch_at(table, other), grid_math.patch_at(table, best))
 }
 
 // Neither peak beats the other in its own table, and a shift doesn't change which of two wins.
@@ -47,45 +47,6 @@ proof fn shift_keeps_difference(before: Table, amount: Time, after: Table, a: Sl
 
   shift.exact_value_moves(before, amount, after, a)
   shift.exact_value_moves(before, amount, after, b)
-}
-
-proof fn rounding_keeps_order(a: Patch, b: Patch) {
-  claim if a.value() > b.value() { scaled_difference(a, b) > 0 }
-
-  ceilings_keep_order(
-    a.numerator(),
-    a.denominator(),
-    a.value(),
-    b.numerator(),
-    b.denominator(),
-    b.value(),
-  )
-}
-
-// `a_up` and `b_up` are the fractions `a / a_unit` and `b / b_unit`, rounded up.
-proof fn ceilings_keep_order(a: Int, a_unit: Int, a_up: Int, b: Int, b_unit: Int, b_up: Int) {
-  require a_unit >= 1, (a_up - 1) * a_unit < a
-  require b_unit >= 1, b <= b_up * b_unit
-
-  claim if a_up > b_up { a * b_unit - b * a_unit > 0 }
-}
-
-// Of two fractions that are both rounded to `up`, the larger had less added to it.
-proof fn excess_decides_order(
-  a: Patch,
-  a_excess: U128,
-  a_unit: U128,
-  b: Patch,
-  b_excess: U128,
-  b_unit: U128,
-  up: Int,
-) {
-  require wide.value(a_unit) == a.denominator(), wide.value(b_unit) == b.denominator()
-  require wide.value(a_excess) == up * a.denominator() - a.numerator()
-  require wide.value(b_excess) == up * b.denominator() - b.numerator()
-
-  claim scaled_difference(a, b)
-    == wide.value(b_excess) * wide.value(a_unit) - wide.value(a_excess) * wide.value(b_unit)
 }
 
 // What didn't beat the old best doesn't beat the new one.

@@ -1,8 +1,9 @@
 // With one slew fixed, a table's exact value is a polyline in the other.
 import ./axis_math { Position }
 import ./bilinear
+import ./exact { Patch }
 import ./grid { Slews, Table }
-import ./grid_math { Patch }
+import ./grid_math
 import ./polyline_lemmas { Axis, Polyline }
 
 spec fn entry(table: Table, row: Int, column: Int) -> Int {
