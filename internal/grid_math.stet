@@ -3,6 +3,7 @@ import ./axis { Time }
 import ./axis_math
 import ./bilinear { Corners }
 import ./exact { Patch }
+import ./fraction_lemmas { Fraction }
 import ./grid { AxisName, Flaw, Slews, Table }
 
 must not panic
@@ -75,6 +76,12 @@ pub fn patch_at(table: Table, slews: Slews) -> Patch {
   }
 
   Patch { corners, row, column }
+}
+
+pub inline spec fn exact_value_at(table: Table, slews: Slews) -> Fraction {
+  require is_well_formed(table)
+
+  patch_at(table, slews).fraction()
 }
 
 // Interpolates bilinearly, and rounds up to a whole femtosecond. A larger setup or hold widens the

@@ -5,8 +5,9 @@ part inversion_lemmas
 import ./axis { Time }
 import ./axis_math
 import ./exact
+import ./fraction_lemmas { scaled_sum }
 import ./grid { Slews, Table }
-import ./grid_math { comes_before }
+import ./grid_math { comes_before, exact_value_at }
 import ./polyline_lemmas
 import ./section_lemmas
 
@@ -16,7 +17,7 @@ must not panic
 pub spec fn is_inverted(setup: Table, hold: Table, slews: Slews) -> Bool {
   require grid_math.is_well_formed(setup), grid_math.is_well_formed(hold)
 
-  exact.sum_is_negative(grid_math.patch_at(setup, slews), grid_math.patch_at(hold, slews))
+  scaled_sum(exact_value_at(setup, slews), exact_value_at(hold, slews)) < 0
 }
 
 pub spec fn is_never_inverted(setup: Table, hold: Table) -> Bool {

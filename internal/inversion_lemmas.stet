@@ -12,14 +12,7 @@ pub proof fn rounded_sum_is_not_negative(setup: Table, hold: Table, slews: Slews
 
   a = grid_math.patch_at(setup, slews)
   b = grid_math.patch_at(hold, slews)
-  exact.rounded_sum_is_near(
-    a.numerator(),
-    a.denominator(),
-    a.value(),
-    b.numerator(),
-    b.denominator(),
-    b.value(),
-  )
+  fraction_lemmas.rounding_decides_sign(a.fraction(), a.value(), b.fraction(), b.value())
 }
 
 // A sum that isn't negative at the corners isn't along the rows through them, and so it isn't along

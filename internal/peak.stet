@@ -4,9 +4,10 @@ part peak_lemmas
 
 import ./axis { Range, Time }
 import ./axis_math { is_in }
-import ./exact { scaled_difference }
+import ./exact
+import ./fraction_lemmas { scaled_difference }
 import ./grid { Slews, Table }
-import ./grid_math { comes_before }
+import ./grid_math { comes_before, exact_value_at }
 import ./polyline_lemmas
 import ./section_lemmas
 import ./shift
@@ -28,7 +29,7 @@ pub spec fn is_peak(table: Table, data_range: Range, clock_range: Range, slews: 
 spec fn beats(table: Table, a: Slews, b: Slews) -> Bool {
   require grid_math.is_well_formed(table)
 
-  lead = scaled_difference(grid_math.patch_at(table, a), grid_math.patch_at(table, b))
+  lead = scaled_difference(exact_value_at(table, a), exact_value_at(table, b))
   lead > 0 or (lead == 0 and comes_before(a, b))
 }
 

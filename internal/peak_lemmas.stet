@@ -15,7 +15,8 @@ pub proof fn rounded_peak_is_largest(
 
   claim grid_math.value_at(table, other) <= grid_math.value_at(table, best)
 
-  exact.rounding_keeps_order(grid_math.patch_at(table, other), grid_math.patch_at(table, best))
+  (a, b) = (grid_math.patch_at(table, other), grid_math.patch_at(table, best))
+  fraction_lemmas.rounding_decides_sign(a.fraction(), a.value(), b.fraction(), b.value())
 }
 
 // Neither peak beats the other in its own table, and a shift doesn't change which of two wins.
@@ -42,8 +43,8 @@ proof fn shift_keeps_difference(before: Table, amount: Time, after: Table, a: Sl
   require grid_math.is_well_formed(before), grid_math.is_well_formed(after)
   require shift.is_shifted(before, amount, after)
 
-  claim scaled_difference(grid_math.patch_at(after, a), grid_math.patch_at(after, b))
-    == scaled_difference(grid_math.patch_at(before, a), grid_math.patch_at(before, b))
+  claim scaled_difference(exact_value_at(after, a), exact_value_at(after, b))
+    == scaled_difference(exact_value_at(before, a), exact_value_at(before, b))
 
   shift.exact_value_moves(before, amount, after, a)
   shift.exact_value_moves(before, amount, after, b)
