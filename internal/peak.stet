@@ -5,7 +5,7 @@ part peak_lemmas
 import ./axis { Range, Time }
 import ./axis_math { is_in }
 import ./exact
-import ./fraction_lemmas { scaled_difference }
+import ./fraction_lemmas { Fraction, scaled_difference }
 import ./grid { Slews, Table }
 import ./grid_math { comes_before, exact_value_at }
 import ./polyline_lemmas

@@ -66,26 +66,11 @@ proof fn not_beating_is_transitive(table: Table, a: Slews, b: Slews, c: Slews) {
 
   claim not beats(table, a, c)
 
-  (p, q, r) =
-    (grid_math.patch_at(table, a), grid_math.patch_at(table, b), grid_math.patch_at(table, c))
-  fractions_are_ordered(
-    p.numerator(),
-    p.denominator(),
-    q.numerator(),
-    q.denominator(),
-    r.numerator(),
-    r.denominator(),
+  fraction_lemmas.order_is_transitive(
+    exact_value_at(table, a),
+    exact_value_at(table, b),
+    exact_value_at(table, c),
   )
-}
-
-proof fn fractions_are_ordered(a: Int, a_unit: Int, b: Int, b_unit: Int, c: Int, c_unit: Int) {
-  require a_unit >= 1, b_unit >= 1, c_unit >= 1
-  require a * b_unit - b * a_unit <= 0, b * c_unit - c * b_unit <= 0
-
-  claim a * c_unit - c * a_unit <= 0
-  claim if a * c_unit - c * a_unit == 0 {
-    a * b_unit - b * a_unit == 0 and b * c_unit - c * b_unit == 0
-  }
 }
 
 // From any slews, going uphill by data slew and then by clock slew reaches a corner.
@@ -158,7 +143,11 @@ proof fn data_step_is_no_worse(table: Table, range: Range, slews: Slews) {
   polyline_lemmas.uphill_is_no_lower(section_lemmas.column_at(table, column, 1), range, slews.data)
   (a, b) = (grid_math.patch_at(table, slews), grid_math.patch_at(table, next))
   prove a.column == b.column
-  common_factor_keeps_sign(a.numerator(), a.row.span, b.numerator(), b.row.span, a.column.span)
+  fraction_lemmas.common_divisor_keeps_order(
+    Fraction { numerator: a.numerator(), denominator: a.row.span },
+    Fraction { numerator: b.numerator(), denominator: b.row.span },
+    a.column.span,
+  )
 }
 
 proof fn clock_step_is_no_worse(table: Table, range: Range, slews: Slews) {
@@ -174,16 +163,9 @@ proof fn clock_step_is_no_worse(table: Table, range: Range, slews: Slews) {
   polyline_lemmas.uphill_is_no_lower(section_lemmas.row_at(table, row, 1), range, slews.clock)
   (a, b) = (grid_math.patch_at(table, slews), grid_math.patch_at(table, next))
   prove a.row == b.row
-  common_factor_keeps_sign(a.numerator(), a.column.span, b.numerator(), b.column.span, a.row.span)
-}
-
-// Multiplying both denominators by the same factor doesn't change how two fractions compare.
-proof fn common_factor_keeps_sign(a: Int, a_unit: Int, b: Int, b_unit: Int, factor: Int) {
-  require factor >= 1
-
-  spec gain = b * a_unit - a * b_unit
-  spec difference = a * (b_unit * factor) - b * (a_unit * factor)
-
-  claim if gain > 0 { difference < 0 }
-  claim if gain == 0 { difference == 0 }
+  fraction_lemmas.common_divisor_keeps_order(
+    Fraction { numerator: a.numerator(), denominator: a.column.span },
+    Fraction { numerator: b.numerator(), denominator: b.column.span },
+    a.row.span,
+  )
 }

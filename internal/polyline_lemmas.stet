@@ -4,6 +4,7 @@
 import ./axis { Range, Time }
 import ./axis_math { is_axis, is_in, locate }
 import ./bilinear { weighted }
+import ./fraction_lemmas { Fraction }
 
 // This isn't a spec type, so its points are known to be Times that `locate` can take.
 pub data Axis { points: List<Time> }
@@ -34,11 +35,17 @@ pub spec fn Polyline.denominator(self, x: Slew) -> Int {
   locate(@axis.points, x).span
 }
 
+inline spec fn Polyline.value(self, x: Slew) -> Fraction {
+  require @is_valid()
+
+  Fraction { numerator: @numerator(x), denominator: @denominator(x) }
+}
+
 // The sum of the two functions at x, multiplied by both denominators.
 pub spec fn scaled_sum(f: Polyline, g: Polyline, x: Slew) -> Int {
   require f.is_valid(), g.is_valid()
 
-  f.numerator(x) * g.denominator(x) + g.numerator(x) * f.denominator(x)
+  fraction_lemmas.scaled_sum(f.value(x), g.value(x))
 }
 
 // The function's slope at x is `rise(x) / denominator(x)`.
@@ -47,6 +54,13 @@ spec fn Polyline.rise(self, x: Slew) -> Int {
 
   at = locate(@axis.points, x)
   @heights[at.high] - @heights[at.low]
+}
+
+// The value that x's straight piece would have, `step` femtoseconds further on.
+inline spec fn Polyline.extended(self, x: Slew, step: Int) -> Fraction {
+  require @is_valid()
+
+  Fraction { numerator: @numerator(x) + @rise(x) * step, denominator: @denominator(x) }
 }
 
 // True if z is on the same straight piece as x, counting both of its ends.
@@ -91,15 +105,11 @@ pub proof fn sum_is_never_negative(f: Polyline, g: Polyline, x: Slew) {
   piece_is_straight(f, x, z)
   piece_is_straight(g, x, z)
   step = z.units - x.units
-  equal_fractions_have_the_same_sign(
-    f.numerator(z),
-    f.denominator(z),
-    f.numerator(x) + f.rise(x) * step,
-    f.denominator(x),
-    g.numerator(z),
-    g.denominator(z),
-    g.numerator(x) + g.rise(x) * step,
-    g.denominator(x),
+  fraction_lemmas.equal_sum_is_not_negative(
+    f.value(z),
+    g.value(z),
+    f.extended(x, step),
+    g.extended(x, step),
   )
   prove scaled_sum(f, g, x) + slope * step >= 0
 }
@@ -147,22 +157,4 @@ proof fn points_increase(points: [Time]) {
   claim every j in 0..points.size {
     every i in 0..j { points[i] < points[j] }
   }
-}
-
-// If a / b == c / d and e / f == g / h, then a / b + e / f has the sign of c / d + g / h.
-proof fn equal_fractions_have_the_same_sign(
-  a: Int,
-  b: Int,
-  c: Int,
-  d: Int,
-  e: Int,
-  f: Int,
-  g: Int,
-  h: Int,
-) {
-  require b >= 1, d >= 1, f >= 1, h >= 1
-  require a * d == c * b, e * h == g * f
-  require a * f + e * b >= 0
-
-  claim c * h + g * d >= 0
 }
