@@ -246,7 +246,9 @@ pub proof fn margins_keep_the_worst_slews_and_clamping(
   }
 }
 
-// This judges a refusal by the tables that the caller started from.
+// This judges a refusal by the tables that the caller started from. It has to make the call, and so
+// isn't a proof function. One of those could only ask whether `with_margins` returns, and it might
+// not even with room for the margins, since its copy of the tables could run out of memory.
 pub fn margins_are_refused_exactly_when_needed(
   timing: PinTiming,
   setup: Time,
@@ -265,14 +267,18 @@ pub fn margins_are_refused_exactly_when_needed(
   timing.with_margins(setup, hold)
 }
 
-// Only interpolating at the corners can take longer than a pass over the entries.
+// Only interpolating at the corners can take longer than a pass over the entries. This makes the
+// call too, since its claim is about what that call does.
 pub fn widening_never_interpolates(timing: PinTiming, setup: Time, hold: Time) -> PinTiming {
   claim if setup.units + hold.units >= 0 { grid_math.patch_at never called }
 
   timing.with_margins(setup, hold)
 }
 
-// A function that takes a closure is proved for the closures that it's given, so this gives one.
+// A function that takes a closure is proved for the closures that it's given, so the next two give
+// `load` one each. This one is real code, so it shows that `load` never panics with nothing assumed
+// about the lookup. `load_from_any_library` claims more about the answer, but its lookup has no
+// code, so it could only assume that the lookup doesn't panic.
 pub fn load_from_map(library: Map<Pin, PinTables>, pin: Pin) -> PinTiming {
   claim if library.get(pin) is some(tables) and tables.is_sound() {
     succeeds and result.pin == pin and result.tables == tables
