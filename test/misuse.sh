@@ -70,6 +70,24 @@ refused "a lookup that writes a file" effect-not-allowed <<'END'
   })
 END
 
+refused "a lookup that fetches over HTTP" effect-not-allowed <<'END'
+  _ = setuphold.load(pin, _ => fetch())
+END
+
+allowed "a lookup that returns tables which were fetched first" <<'END'
+  tables = fetch()
+  _ = setuphold.load(pin, _ => tables)
+END
+
+refused "a lookup that queries Postgres" effect-not-allowed <<'END'
+  with db.Db = db.open_from_settings(db.all_serializable()) {
+    _ = setuphold.load(pin, wanted => {
+      _ = db.one<Int>("select 1")
+      pins.get(wanted)
+    })
+  }
+END
+
 allowed "reading a PinTiming's pin and tables" <<'END'
   timing = setuphold.load(pin, wanted => pins.get(wanted))
   pins[timing.pin] = timing.tables
