@@ -19,9 +19,12 @@ None.
 13. A new version of the package needs no change to my code, or to the record in my saved/ folder.
 
 ## Other rules
-- One bad corner is enough to reject a pin or refuse its margins, even at slews that a design never reaches. It's reported at a data slew and a clock slew from the two tables' axes: the smallest such data slew, and then the smallest clock slew.
-- A load or a pair of margins reports only its first problem: the setup table's, then the hold table's, and then their sum's. Within a table, a load checks the data slew axis, the clock slew axis, the number of rows, and then each row from the top.
+- The formula decides the signs, so a negative hold puts the window before the edge, although SPEC.md's opening says "after".
+- One bad corner is enough to reject a pin or refuse its margins, even at slews that a design never reaches. A corner is bad if its setup + hold is below zero before rounding, so a window of no width is allowed. It's reported at a data slew and a clock slew from the two tables' axes: the smallest such data slew, and then the smallest clock slew.
+- Only the first problem is reported. A load or a pair of margins checks the setup table, then the hold table, and then their sum. Within a table, the order is the data slew axis, the clock slew axis, the number of rows, and then each row from the top. A query checks its data slew, clock slew and edge ranges in that order, before whether its answer fits.
 - Indexes and rows in messages count from 0.
 - A slew can be negative, on an axis or in a query, and a range's ends can be negative or equal.
+- The worst setup and the worst hold are found apart. Each comes with the slews, within the ranges, at which its exact value is largest before rounding. A tie goes to the smallest data slew, and then the smallest clock slew.
+- A slew's range is clamped if any of it is beyond that axis of either table. An axis's end isn't beyond it. A table doesn't vary along an axis of one point, so that never counts.
 - Data that next changes before it settles isn't refused, and its slacks are worked out as usual.
-- Each pair of margins is judged when it's added, so a pair is refused even if a later one would make up for it.
+- Margins give a pin with the same cell and name, without calling the lookup. Each pair is judged when it's added, so it's refused even if a later one would make up for it.
