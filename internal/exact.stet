@@ -1,9 +1,9 @@
 // A table's value before it's rounded, and how two such values compare.
 //
-// An exact value can need 192 bits, so it's never worked out. It's the rounded value minus an
-// excess, which is at least 0 and below 1. So `a + b` or `a - b` is negative just when that of the
-// rounded values is below that of the excesses. The excesses take as long again to find, and only
-// matter if the rounded sum is 0 or 1, or the rounded difference is 0.
+// An exact value's numerator can need 192 bits, so it's never worked out. The value is its rounded
+// one minus an excess, which is at least 0 and below 1. So the rounded values settle a comparison,
+// unless they're equal or, for the sign of a sum, add up to 0 or 1. Only then are the excesses
+// compared, since finding them takes as long again. `rounding_decides_sign` lists the cases.
 import u128 { U128 }
 import ./axis_math { Position }
 import ./bilinear { Corners }
@@ -44,7 +44,8 @@ fn Patch.wide_denominator(self) -> U128 {
   wide.mul_add(u64(@row.span), u64(@column.span))
 }
 
-// This has to be exact, since two values that round to the same femtosecond needn't be a tie.
+// True if `a > b`. This has to be exact, since two values that round to the same femtosecond
+// needn't be a tie.
 pub fn exceeds(a: Patch, b: Patch) -> Bool {
   claim result == (scaled_difference(a.fraction(), b.fraction()) > 0)
 
@@ -52,13 +53,14 @@ pub fn exceeds(a: Patch, b: Patch) -> Bool {
   proof rounding_decides_sign(a.fraction(), a_up, b.fraction(), b_up)
   if a_up != b_up { return a_up > b_up }
 
+  // The larger one was rounded up by less.
   (a_excess, b_excess) = (a.excess(), b.excess())
   (a_denominator, b_denominator) = (a.wide_denominator(), b.wide_denominator())
   wide.product_is_less(a_excess, b_denominator, b_excess, a_denominator)
 }
 
-// This has to be exact. If rounding hid a sum that's just below zero at the corners, the window
-// could still be inverted between them.
+// True if `a + b < 0`. This has to be exact. If rounding hid a sum that's just below zero at the
+// corners, the window could still be inverted between them.
 pub fn adds_below_zero(a: Patch, b: Patch) -> Bool {
   claim result == (scaled_sum(a.fraction(), b.fraction()) < 0)
 
@@ -67,6 +69,8 @@ pub fn adds_below_zero(a: Patch, b: Patch) -> Bool {
   rounded = i128(a_up) + b_up
   if rounded < 0 { return true }
   if rounded > 1 { return false }
+
+  // The sum is negative if the two were rounded up by more than `rounded` in all.
   if rounded == 0 { return a.excess() != u128.zero or b.excess() != u128.zero }
 
   adds_above_one(a.excess(), a.wide_denominator(), b.excess(), b.wide_denominator())
