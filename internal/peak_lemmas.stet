@@ -57,6 +57,7 @@ proof fn winner_takes_over(table: Table, winner: Slews, loser: Slews) {
   claim every other: Slews {
     if not beats(table, other, loser) { not beats(table, other, winner) }
   } by {
+    // It doesn't beat the loser, which doesn't beat the winner.
     if not beats(table, other, loser) { not_beating_is_transitive(table, other, loser, winner) }
   }
 }
@@ -66,6 +67,7 @@ proof fn not_beating_is_transitive(table: Table, a: Slews, b: Slews, c: Slews) {
 
   claim not beats(table, a, c)
 
+  // The values are in order, and `a` only ties with `c` if both tie with `b`.
   fraction_lemmas.order_is_transitive(
     exact_value_at(table, a),
     exact_value_at(table, b),
