@@ -1,4 +1,8 @@
 // What the five calls fail with, and how each refusal is worded.
+//
+// A caller that saves a refusal has a copy of its `text` method in saved/. Any edit to that code,
+// even renaming a variable, stops the caller's release until it runs `stet accept`. That's why
+// `Rejected` and `MarginsRefused` each build `place`, and don't share a helper.
 
 part of setuphold
 
@@ -18,8 +22,10 @@ pub Rejected is Shown {
       :no_tables => "pin {@pin} has no setup and hold tables"
       :bad_setup_table(flaw) => "pin {@pin} has a bad setup table: {flaw}"
       :bad_hold_table(flaw) => "pin {@pin} has a bad hold table: {flaw}"
-      :ends_before_start(slews) =>
-        "pin {@pin} has a window that would end before it starts, at {place(slews)}"
+      :ends_before_start(slews) => {
+        place = "data slew {slews.data} ns and clock slew {slews.clock} ns"
+        "pin {@pin} has a window that would end before it starts, at {place}"
+      }
     }
   }
 }
@@ -75,11 +81,10 @@ pub MarginsRefused is Shown {
         "pin {@pin}'s setup table would be beyond the range of a Time with its margin"
       :hold_out_of_range =>
         "pin {@pin}'s hold table would be beyond the range of a Time with its margin"
-      :ends_before_start(slews) =>
-        "pin {@pin}'s margins would make its window end before it starts, at {place(slews)}"
+      :ends_before_start(slews) => {
+        place = "data slew {slews.data} ns and clock slew {slews.clock} ns"
+        "pin {@pin}'s margins would make its window end before it starts, at {place}"
+      }
     }
   }
 }
-
-// Making Slews Shown would do too, but that would change how a caller's own Slews print.
-fn place(slews: Slews) -> Text { "data slew {slews.data} ns and clock slew {slews.clock} ns" }
