@@ -3,6 +3,7 @@ set -eu
 
 package=$PWD
 callers=$package/tests/callers
+samples=$package/tests/samples.stet
 
 # Moves to a new project that has added the package, and removes it when the script ends. The
 # arguments are those of `stet new`.
@@ -14,7 +15,7 @@ new_project() {
   stet add "$package" chip/setuphold > /dev/null
 }
 
-# Copies tests/samples.stet to this folder of the new project, where the package has a longer name.
-copy_samples() {
-  sed 's|^import setuphold|import chip/setuphold|' "$package/tests/samples.stet" > "$1/samples.stet"
+# Copies a Stet file into the new project, where the package is imported by a longer name.
+copy_source() {
+  sed 's|^import setuphold|import chip/setuphold|' "$1" > "$2"
 }

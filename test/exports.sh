@@ -3,8 +3,8 @@
 . test/common.sh
 
 new_project package empty --name flow
-cp "$callers/exports.stet" flow.stet
-copy_samples .
+copy_source "$callers/exports.stet" flow.stet
+copy_source "$samples" samples.stet
 
 for language in python rust go; do
   stet release flow.stet --lib "$language" -o "dist/$language"

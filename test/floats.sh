@@ -22,6 +22,6 @@ advice() {
   advice next_change "next change"
 } > floats.stet
 
-cp "$callers/floats.tests" .
-copy_samples .
+copy_source "$callers/floats.tests" floats.tests
+copy_source "$samples" samples.stet
 stet test

@@ -4,8 +4,8 @@
 . test/common.sh
 
 new_project tool empty
-cp "$callers/importer.stet" src/main.stet
-copy_samples src
+copy_source "$callers/importer.stet" src/main.stet
+copy_source "$samples" src/samples.stet
 
 # An importer has neither proofs/ nor the proofs that this machine has cached for the package.
 stet prove --fresh

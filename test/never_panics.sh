@@ -4,8 +4,8 @@
 . test/common.sh
 
 new_project tool empty
-cp "$callers/never_panics.stet" src/main.stet
-copy_samples src
+copy_source "$callers/never_panics.stet" src/main.stet
+copy_source "$samples" src/samples.stet
 
 stet release
 out/main > printed

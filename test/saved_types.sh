@@ -7,7 +7,8 @@
 for caller in saved_tables saved_answers; do
   (
     new_project tool empty
-    cp -R "$callers/$caller/src" "$callers/$caller/saved" .
+    copy_source "$callers/$caller/src/main.stet" src/main.stet
+    cp -R "$callers/$caller/saved" .
     stet release
     diff -r "$callers/$caller/saved" saved
   )

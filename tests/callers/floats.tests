@@ -1,6 +1,6 @@
 // Tests the conversions that test/floats.sh reads from README.md and writes to floats.stet.
 import random
-import chip/setuphold { Check, PinTables, Range, Ranges, Table, Violated }
+import setuphold { Check, PinTables, Range, Ranges, Table, Violated }
 import ./samples { dff, timing_of, usual }
 
 fn usual_check(settles: F64, changes: F64) -> (Time, Time, Violated) {

@@ -1,5 +1,5 @@
 // Makes every public call, and relies on what each one promises.
-import chip/setuphold {
+import setuphold {
   Check, MarginsRefused, OutOfRange, Pin, PinTables, PinTiming, Range, Ranges, Refused, Rejected,
   Slews, Time, Window, WorstWindow,
 }

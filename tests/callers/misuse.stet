@@ -1,9 +1,9 @@
 // What the callers of test/misuse.sh have in common. Each adds its own lines before the last brace.
 import io
 import json { Json }
+import setuphold { Pin, PinTables, PinTiming }
 import web
 import server/db
-import setuphold { Pin, PinTables, PinTiming }
 import /tests/samples { d_pin }
 
 port Cells {

@@ -1,5 +1,5 @@
 // Makes each public call under `claim never panics`, and prints the answers.
-import chip/setuphold { Check, Pin, PinTables, PinTiming, Ranges, Slews, Time, Window, WorstWindow }
+import setuphold { Check, Pin, PinTables, PinTiming, Ranges, Slews, Time, Window, WorstWindow }
 import ./samples { d_pin, dff, mid_slews, usual }
 
 fn timing_of(library: Map<Pin, PinTables>, pin: Pin) -> PinTiming {

@@ -1,4 +1,4 @@
 stet 55
 
-// The scripts in test/ copy these callers into new projects. This file keeps stet from taking them
-// for the package's own modules.
+// The scripts in test/ copy these callers into new projects, and lengthen `import setuphold` to
+// `import chip/setuphold`. This file keeps stet from taking them for the package's own modules.

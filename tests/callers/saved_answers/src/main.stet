@@ -1,7 +1,7 @@
 // Saves a pin, its answers and its refusals, which between them hold every plain type. Its saved/
 // is from when setuphold.stet declared its types itself.
 import json { Json }
-import chip/setuphold {
+import setuphold {
   Check, MarginsRefused, OutOfRange, Pin, PinTables, Ranges, Refused, Rejected, Slews, Window,
 }
 
